@@ -1,0 +1,33 @@
+// The values that the library takes and returns.
+
+// A blank name is ruled out because it would join every reach whose junction was left blank.
+pub type Name = Text where not it.is_empty(), "can't be blank"
+
+// Distances are exact, so that ties and limits don't depend on the order of a sum. The unit is the
+// caller's choice.
+pub type Span = Decimal(6)
+pub type Distance = Span where it >= 0, "can't be negative"
+pub type Length = Span where it > 0, "has to be more than 0"
+
+// A stretch of channel, whose water flows from one junction to another.
+pub data Reach { name: Name, from: Name, to: Name, length: Length }
+
+pub type ReachRefusal =
+  | duplicate_reach(Name)
+  // The refused reach, and then the others in the order that water would flow.
+  | circle(List<Name>)
+  | network_too_long(Name)  // The lengths of all the reaches have to add up to a Distance.
+
+pub ReachRefusal is Shown {
+  fn text(self) -> Text {
+    match self {
+      :duplicate_reach(name) => "there's already a reach named {name}"
+      :circle(names) =>
+        "water would flow in a circle through {names.map(name => Text(name)).join(" -> ")}"
+      :network_too_long(name) => "reach {name} would make the network's total length too large"
+    }
+  }
+}
+
+// Returns a distance with no zeros at the end of its fraction, as in 12.5.
+pub fn shown(distance: Span) -> Text { distance.text().without_trailing_zeros() }
