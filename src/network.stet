@@ -1,11 +1,11 @@
 // A network of named reaches, in which water never flows in a circle.
 import ./flow { Junction, Link, WayBack }
-import ./terms { Distance, Name, Reach, ReachRefusal }
+import ./terms { Address, BadAddress, Distance, Name, Reach, ReachRefusal }
 
 pub type Network {
   pub readonly links: List<Link> = [],
   pub readonly junctions: List<Junction> = [],
-  pub readonly link_numbers: Map<Name, Size> = Map(),
+  link_numbers: Map<Name, Size> = Map(),
   junction_numbers: Map<Name, Size> = Map(),
   // No route is longer than this, so a query's sums can't overflow.
   total_length: Distance = 0,
@@ -46,5 +46,13 @@ fn Network.add_junction(edit self, name: Name, rank: Int) -> Size {
   number = @junctions.size
   @junctions.push(Junction { name, rank })
   @junction_numbers[name] = number
+  number
+}
+
+// Returns the number of the link that an address is on.
+pub fn Network.link_at(self, address: Address) -> Size {
+  number = @link_numbers.get(address.reach) else fail BadAddress.unknown_reach(address.reach)
+  length = @links[number].length
+  if address.offset > length { fail BadAddress.past_end(address, length) }
   number
 }

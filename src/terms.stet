@@ -12,6 +12,11 @@ pub type Length = Span where it > 0, "has to be more than 0"
 // A stretch of channel, whose water flows from one junction to another.
 pub data Reach { name: Name, from: Name, to: Name, length: Length }
 
+// A point on a reach. The offset is its distance from the reach's downstream end.
+pub data Address { reach: Name, offset: Distance }
+
+pub data Gauge { name: Name, address: Address }
+
 pub type ReachRefusal =
   | duplicate_reach(Name)
   // The refused reach, and then the others in the order that water would flow.
@@ -27,6 +32,23 @@ pub ReachRefusal is Shown {
       :network_too_long(name) => "reach {name} would make the network's total length too large"
     }
   }
+}
+
+pub type BadAddress = unknown_reach(Name) | past_end(address: Address, length: Length)
+
+pub BadAddress is Shown {
+  fn text(self) -> Text {
+    match self {
+      :unknown_reach(name) => "there's no reach named {name}"
+      :past_end(address, length) => "offset {shown(address.offset)} is past the end of reach {address.reach}, whose length is {shown(length)}"
+    }
+  }
+}
+
+pub data DuplicateGauge { name: Name }
+
+pub DuplicateGauge is Shown {
+  fn text(self) -> Text { "there's already a gauge named {@name}" }
 }
 
 // Returns a distance with no zeros at the end of its fraction, as in 12.5.
