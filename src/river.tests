@@ -1,3 +1,5 @@
+import random
+
 fn at(reach: Name, offset: Distance) -> Address { Address { reach, offset } }
 
 fn index_of(reaches: [(Name, Name, Name, Length)], gauges: [(Name, Name, Distance)]) -> Index {
@@ -36,4 +38,116 @@ test "a refused reach can't hold a gauge" {
     "s", "r",
   ])
   expect index.add_gauge(Gauge { name: "g", address: at("s", 0) }) fails :unknown_reach("s")
+}
+
+fn listed(index: Index, point: Address, within: Distance? = none) -> Text {
+  index.upstream(point, within).map(f => "{f.gauge.name}={terms.shown(f.distance)}").join(" ")
+}
+
+// The head splits into a short and a long channel, which rejoin above the mouth.
+fn braid() -> Index {
+  index_of(
+    [
+      ("head", "spring", "split", 10),
+      ("long", "split", "join", 7),
+      ("short", "split", "join", 3),
+      ("mouth", "join", "sea", 5),
+    ],
+    [("h", "head", 1), ("l", "long", 6), ("s", "short", 2), ("m", "mouth", 2)],
+  )
+}
+
+test "a gauge above a braid is listed once, by the shorter channel" {
+  expect listed(braid(), at("mouth", 0)) == "m=2 s=7 h=9 l=11"
+}
+
+test "a point in one channel doesn't see the other, or use it as a shortcut" {
+  expect listed(braid(), at("long", 0)) == "l=6 h=8"
+}
+
+test "a gauge at the point is listed, and one just below it on the same reach isn't" {
+  expect listed(braid(), at("mouth", 2), within: 0) == "m=0"
+  expect listed(braid(), at("mouth", 2.000001), within: 5) == "s=4.999999"
+}
+
+test "a gauge exactly at the limit is listed" {
+  expect listed(braid(), at("mouth", 0), within: 9) == "m=2 s=7 h=9"
+  expect listed(braid(), at("mouth", 0), within: 8.999999) == "m=2 s=7"
+}
+
+test "a gauge at a junction belongs to its own reach, and ties go by name" {
+  index = index_of(
+    [("east", "e", "fork", 4), ("west", "w", "fork", 4), ("main", "fork", "sea", 4)],
+    [("w", "west", 0), ("m", "main", 4), ("e", "east", 0)],
+  )
+  expect listed(index, at("main", 4), within: 0) == "e=0 m=0 w=0"
+  expect listed(index, at("east", 0)) == "e=0"
+}
+
+test "a query has to be on the network" {
+  expect braid().upstream(at("nile", 0)) fails :unknown_reach("nile")
+  expect braid().upstream(at("mouth", 5.1)) fails :past_end(at("mouth", 5.1), 5)
+}
+
+test "the longest network that's allowed can be queried" {
+  index = index_of(
+    [("r", "a", "b", 9_223_372_036_854), ("s", "b", "c", 0.775807)],
+    [("top", "r", 9_223_372_036_854)],
+  )
+  expect listed(index, at("s", 0)) == "top=9223372036854.775807"
+}
+
+test "a chain of braids with 2^2000 routes is searched at once" {
+  var index = Index.new()
+  for n in 0..2000 {
+    index.add_reach(Reach { name: "long{n}", from: "j{n}", to: "j{n + 1}", length: 3 })
+    index.add_reach(Reach { name: "short{n}", from: "j{n}", to: "j{n + 1}", length: 2 })
+  }
+
+  index.add_gauge(Gauge { name: "top", address: at("long0", 1) })
+  expect listed(index, at("short1999", 0)) == "top=3999"
+}
+
+// The model floats down every route from one address, and returns the shortest to another.
+fn float_down(reaches: [Reach], from: Address, to: Address) -> Distance? {
+  if from.reach == to.reach {
+    return if from.offset >= to.offset { from.offset - to.offset } else { none }
+  }
+
+  here = reaches.first_where(r => r.name == from.reach) else panic("the address is on a reach")
+  below = reaches.filter(r => r.from == here.to)
+  from.offset + try below.filter_map(r => float_down(reaches, at(r.name, r.length), to)).min()
+}
+
+fn model(reaches: [Reach], gauges: [Gauge], point: Address, within: Distance?) -> List<Found> {
+  gauges
+    .filter_map(gauge => Found { gauge, distance: try float_down(reaches, gauge.address, point) })
+    .filter(found => found.distance <= (within else found.distance))
+    .sorted_by(found => found.gauge.name[..])
+    .sorted_by(found => found.distance)
+}
+
+// Whole offsets on short reaches make ties and gauges at junctions common.
+fn any_address(edit rng: random.Rng, reaches: [Reach]) -> Address {
+  reach = reaches[rng.below(reaches.size)]
+  at(reach.name, Distance(rng.below(reach.length.to_int(:down) + 1)))
+}
+
+test "queries agree with the model as the network grows" (seed: u64) {
+  var rng = random.new(seed), index = Index.new(), reaches = List<Reach>(), gauges = List<Gauge>()
+  for n in 0..16 {
+    length = Length(1 + rng.below(6))
+    reach = Reach { name: "r{n}", from: "j{rng.below(8)}", to: "j{rng.below(8)}", length }
+    index.add_reach(reach) catch :circle(_) { continue }
+    reaches.push(reach)
+
+    gauge = Gauge { name: "g{rng.below(10)}.{n}", address: any_address(edit rng, reaches) }
+    index.add_gauge(gauge)
+    gauges.push(gauge)
+
+    point = any_address(edit rng, reaches)
+    limit = Distance(rng.below(12))
+    expect index.upstream(point) == model(reaches, gauges, point, none)
+    expect index.upstream(point, limit) == model(reaches, gauges, point, limit)
+  }
 }

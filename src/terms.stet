@@ -17,6 +17,9 @@ pub data Address { reach: Name, offset: Distance }
 
 pub data Gauge { name: Name, address: Address }
 
+// A gauge that a query found, and its shortest distance along the water to the query's point.
+pub data Found { gauge: Gauge, distance: Distance }
+
 pub type ReachRefusal =
   | duplicate_reach(Name)
   // The refused reach, and then the others in the order that water would flow.
