@@ -1,0 +1,63 @@
+// The command's CSV tables. On reading, columns are found by name, and any others are ignored.
+import csv
+import ./river { Address, Distance, Found, Gauge, Index, Length, Name, Reach }
+import ./terms { shown }
+
+data ReachRow is csv.Csv { reach: Name, from: Name, to: Name, length: Length }
+data GaugeRow is csv.Csv { gauge: Name, reach: Name, offset: Distance }
+
+pub data BadTable { line: Int, message: Text }
+
+pub BadTable is Shown {
+  fn text(self) -> Text { "line {@line}: {@message}" }
+}
+
+// Both of these stop at the first row that's wrong, and leave the rows above it in the index.
+pub fn add_reaches(edit index: Index, text: Str) {
+  each_row<ReachRow>(text, row => {
+    index.add_reach(Reach { name: row.reach, from: row.from, to: row.to, length: row.length })
+  })
+}
+
+pub fn add_gauges(edit index: Index, text: Str) {
+  each_row<GaugeRow>(text, row => {
+    index.add_gauge(Gauge {
+      name: row.gauge,
+      address: Address { reach: row.reach, offset: row.offset },
+    })
+  })
+}
+
+pub const found_columns: List<Text> = ["gauge", "reach", "offset", "distance"]
+
+pub fn found_cells(found: Found) -> List<Text> {
+  address = found.gauge.address
+  [found.gauge.name, address.reach, shown(address.offset), shown(found.distance)]
+}
+
+fn each_row<Row: csv.Csv + Owned, E: Shown>(text: Str, handle: fn(Row) fails E) fails BadTable {
+  var reader = csv.named_reader(text, ',') catch e { fail malformed(e) }
+
+  // Without this, a table whose only row was taken for its header would pass as an empty one.
+  for column in csv.column_names<Row>() {
+    if not reader.names.any(name => name.trim() == column) {
+      fail BadTable { line: reader.line, message: "the header has no column named {column}" }
+    }
+  }
+
+  loop {
+    has_row = reader.next() catch e { fail malformed(e) }
+    if not has_row { return }
+
+    // Cells are trimmed, or a space after a comma would silently make a separate junction.
+    row = reader.decode<Row>(csv.RecordOptions { trim_cells: true }) catch e {
+      fail BadTable { line: e.line, message: "{e.column} {e.message}" }
+    }
+
+    handle(row) catch e { fail BadTable { line: reader.line, message: "{e}" } }
+  }
+}
+
+fn malformed(e: csv.ParseError) -> BadTable {
+  BadTable { line: e.line, message: "{e.kind.message()}" }
+}
