@@ -19,6 +19,7 @@ Options is cli.Cli {
 
 type Command =
   | upstream(reach: Name, offset: Distance, Limit)  // list the gauges above a point, nearest first
+  | batch(queries: cli.File)  // answer a CSV with the columns query, reach, offset and within
 
 data Limit is cli.Cli {
   within: Distance?,  // leave out gauges that are further than this along the water
@@ -34,7 +35,7 @@ fn load(options: Options) -> Index {
   index
 }
 
-fn read_table(file: cli.File, parse: fn(Str) fails tables.BadTable) {
+fn read_table<T: Owned>(file: cli.File, parse: fn(Str) -> T fails tables.BadTable) -> T {
   text = io.read_text(file.path())
   parse(text) catch e { fail Refused { message: "{file.text()}: {e}" } }
 }
@@ -47,11 +48,29 @@ fn print_upstream(index: Index, point: Address, within: Distance?) {
   io.with_stdout(add => add(writer.take_text()))
 }
 
+fn print_batch(index: Index, file: cli.File) {
+  queries = read_table(file, text => tables.read_queries(index, text))
+  var writer = csv.Writer.for_programs(',', line_ending: :lf)
+  io.with_stdout(add => {
+    writer.write_row(["query"] + tables.found_columns)
+    add(writer.take_text())
+    for query in queries {
+      found = index.upstream(query.point, query.within) catch _ { panic("its point was checked") }
+      for item in found {
+        writer.write_row([Text(query.name)] + tables.found_cells(item))
+      }
+
+      add(writer.take_text())
+    }
+  })
+}
+
 fn run(options: Options) {
   index = load(options)
   match options.command {
     :upstream(reach, offset, limit) =>
       print_upstream(index, Address { reach, offset }, limit.within)
+    :batch(queries) => print_batch(index, queries)
   }
 }
 

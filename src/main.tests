@@ -40,6 +40,35 @@ test "upstream prints the gauges as CSV" with scenarios {
   })
 }
 
+test "batch answers its queries in order, and a blank limit is no limit" with scenarios {
+  with_tool(() => {
+    scenarios.write_file(
+      "q.csv",
+      "query,reach,offset,within\nz,mouth,0,3\ndry,head,2,\na,long,0,\n",
+    )
+    expect run_command("{both_files} batch q.csv") == CommandResult {
+      stdout: """
+        query,gauge,reach,offset,distance
+        z,bridge,mouth,2.5,2.5
+        a,"mill, old",long,6,6
+        a,weir,head,1,8
+
+        """,
+    }
+  })
+}
+
+test "batch prints nothing if a query is bad, or the limits' column is misspelled" with scenarios {
+  with_tool(() => {
+    scenarios.write_file("q.csv", "query,reach,offset,within\na,mouth,0,\nb,nile,0,\n")
+    expect run_command("{both_files} batch q.csv")
+      == refused("q.csv: line 3: there's no reach named nile")
+    scenarios.write_file("q.csv", "query,reach,offset,withn\na,mouth,0,1\n")
+    expect run_command("{both_files} batch q.csv")
+      == refused("q.csv: line 1: the header has no column named within")
+  })
+}
+
 test "a circle or a point that's off the network exits with 1" with scenarios {
   with_tool(() => {
     expect run_command("{both_files} upstream nile 0") == refused("there's no reach named nile")

@@ -48,6 +48,9 @@ pub fn Index.add_gauge(edit self, gauge: Gauge) {
 // Returns the address of the gauge that has this name.
 pub fn Index.locate(self, name: Name) -> Address? { @gauges[try @gauge_numbers.get(name)].address }
 
+// Fails as `upstream` would if the address isn't on the network.
+pub fn Index.check_address(self, address: Address) { _ = @network.link_at(address) }
+
 // Returns the gauges whose water reaches a point, nearest first and then by name. Each is listed
 // once, at its shortest distance. With `within`, it leaves out those that are further than that.
 pub fn Index.upstream(self, point: Address, within: Distance? = none) -> List<Found> {

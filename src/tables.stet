@@ -5,7 +5,9 @@ import ./terms { shown }
 
 data ReachRow is csv.Csv { reach: Name, from: Name, to: Name, length: Length }
 data GaugeRow is csv.Csv { gauge: Name, reach: Name, offset: Distance }
+data QueryRow is csv.Csv { query: Name, reach: Name, offset: Distance, within: Distance? }
 
+pub data Query { name: Name, point: Address, within: Distance? }
 pub data BadTable { line: Int, message: Text }
 
 pub BadTable is Shown {
@@ -26,6 +28,18 @@ pub fn add_gauges(edit index: Index, text: Str) {
       address: Address { reach: row.reach, offset: row.offset },
     })
   })
+}
+
+// Checks each query's point, so that a bad one is reported before any answer is printed.
+pub fn read_queries(index: Index, text: Str) -> List<Query> {
+  var queries = List<Query>()
+  each_row<QueryRow>(text, row => {
+    point = Address { reach: row.reach, offset: row.offset }
+    index.check_address(point)
+    queries.push(Query { name: row.query, point, within: row.within })
+  })
+
+  queries
 }
 
 pub const found_columns: List<Text> = ["gauge", "reach", "offset", "distance"]
