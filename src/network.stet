@@ -1,5 +1,5 @@
 // A network of named reaches, in which water never flows in a circle.
-import ./flow { Junction, Link, WayBack }
+import ./flow { Junction, Link, is_ranked, is_route, is_wired }
 import ./terms { Address, BadAddress, Distance, Name, Reach, ReachRefusal }
 
 pub type Network {
@@ -10,11 +10,63 @@ pub type Network {
   // No route is longer than this, so a query's sums can't overflow.
   total_length: Distance = 0,
 }
+  claim is_wired(@junctions, @links), is_ranked(@junctions, @links)
+  // Names and numbers match one to one.
+  claim every name, n in @junction_numbers { n < @junctions.size and @junctions[n].name == name }
+  claim every n, junction in @junctions { @junction_numbers.get(junction.name) == n }
+  claim every name, n in @link_numbers { n < @links.size and @links[n].name == name }
+  claim every n, link in @links { @link_numbers.get(link.name) == n }
+  claim @total_length == @links.sum(link => link.length)
 
-pub fn Network.new() -> Network { Network {} }
+// Water that leaves a junction never comes back to it.
+pub proof fn has_no_circle(network: Network, route: [Link], at: Size) {
+  claim if is_route(network.links, route, at, at) { route.is_empty() }
+
+  if is_route(network.links, route, at, at) and not route.is_empty() {
+    flow.ranks_rise(network.junctions, network.links, route, at, at)
+  }
+}
+
+// The reaches as they were given, in order.
+pub spec fn Network.reaches(self) -> [Reach] {
+  @links.map(link => Reach {
+    name: link.name,
+    from: @junctions[link.from].name,
+    to: @junctions[link.to].name,
+    length: link.length,
+  })
+}
+
+// Whether `names` are this reach and then a route from its downstream end to its upstream end.
+pub spec fn Network.closes_circle(self, reach: Reach, names: [Name]) -> Bool {
+  if reach.from == reach.to { return names == [reach.name] }
+  from = @junctions.find_where(junction => junction.name == reach.from) else return false
+  to = @junctions.find_where(junction => junction.name == reach.to) else return false
+  any route: List<Link> {
+    is_route(@links, route, to, from) and names == [reach.name] + route.map(link => link.name)
+  }
+}
+
+pub fn Network.new() -> Network {
+  claim result.links.is_empty()
+
+  Network {}
+}
 
 // Adds a reach, and any of its junctions that are new. A refusal changes nothing.
 pub fn Network.add(edit self, reach: Reach) {
+  claim if succeeds {
+    @reaches() == (old self).reaches() + [reach]
+  } else {
+    identical(self, old self)
+  }
+
+  claim if fails :duplicate_reach(_) { (old @links).any(link => link.name == reach.name) }
+  claim if fails :circle(names) { (old self).closes_circle(reach, names) }
+  claim if fails :network_too_long(_) {
+    ((old @links).sum(link => link.length) + reach.length).units > Int.max_value()
+  }
+
   if @link_numbers.has(reach.name) { fail ReachRefusal.duplicate_reach(reach.name) }
   if reach.from == reach.to { fail ReachRefusal.circle([reach.name]) }
   total_length =
@@ -24,7 +76,7 @@ pub fn Network.add(edit self, reach: Reach) {
   (from, to) = match (@junction_numbers.get(reach.from), @junction_numbers.get(reach.to)) {
     (some(from), some(to)) => {
       flow.make_room(edit @junctions, @links, from, to) catch way_back {
-        fail ReachRefusal.circle([reach.name] + way_back.route.map(link => @links[link].name))
+        fail ReachRefusal.circle([reach.name] + way_back.route.map(link => link.name))
       }
 
       (from, to)
@@ -43,6 +95,8 @@ pub fn Network.add(edit self, reach: Reach) {
 }
 
 fn Network.add_junction(edit self, name: Name, rank: Int) -> Size {
+  proved require not @junction_numbers.has(name)
+
   number = @junctions.size
   @junctions.push(Junction { name, rank })
   @junction_numbers[name] = number
