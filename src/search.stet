@@ -1,7 +1,10 @@
 // Finds how far each junction is above a point, by Dijkstra's algorithm. It expands a junction only
 // once, however many braids lead to it, and looks at nothing past the limit.
+part proofs/search
+
+import ./flow { Link, is_route }
 import ./network { Network }
-import ./terms { Distance }
+import ./terms { Distance, Span }
 
 data Pending { junction: Size, distance: Distance }
 
@@ -9,6 +12,23 @@ fn is_nearer(a: Pending, b: Pending) -> Bool { a.distance < b.distance }
 
 pub fn is_within(distance: Distance, within: Distance?) -> Bool {
   if within is some(limit) { distance <= limit } else { true }
+}
+
+pub spec fn is_beyond(distance: Span, within: Distance?) -> Bool {
+  within is some(limit) and distance > limit
+}
+
+pub spec fn route_length(route: [Link]) -> Span { route.sum(link => link.length) }
+
+// Unlike a List, this can be of any size, so a claim about every Route leaves none out.
+spec data Route { links: List<Link> }
+
+// Whether some route from one junction to another has just this length.
+pub spec fn has_route(links: [Link], from: Int, to: Int, length: Span) -> Bool {
+  opaque
+  any route: Route {
+    is_route(links, route.links, from, to) and route_length(route.links) == length
+  }
 }
 
 // Returns the shortest distance to `start` and to each junction above it that's within the limit,
@@ -19,24 +39,89 @@ pub fn distances(
   base: Distance,
   within: Distance?,
 ) -> Map<Size, Distance> {
+  proved require start < network.junctions.size
+  claim are_real(network, result, start, base, within)
+  claim are_shortest(network.links, result, start, base, within)
+
   var best = Map<Size, Distance>(), pending = Heap<Pending>()
-  if not is_within(base, within) { return best }
+  if not is_within(base, within) {
+    proof settled_is_shortest(network.links, best, start, base, within)
+    return best
+  }
 
   best[start] = base
   pending.push(Pending { junction: start, distance: base }, is_nearer)
+  proof has_this_route(network.links, Route { links: [] }, start, start)
   while pending.pop(is_nearer) is some(next) {
+    invariant are_real(network, best, start, base, within)
+    invariant best.get(start) is some(known) and known <= base
+    invariant every link in network.links {
+      if best.get(link.to) is some(distance) {
+        is_settled(link, distance, best, within)
+          or pending.items().has(Pending { junction: link.to, distance })
+      }
+    }
+
     // A shorter way has replaced this one.
     if best.get(next.junction) != next.distance { continue }
 
-    for inflow in network.junctions[next.junction].inflows {
+    for done, inflow in network.junctions[next.junction].inflows {
+      invariant are_real(network, best, start, base, within)
+      invariant best.get(start) is some(known) and known <= base
+      invariant best.get(next.junction) == next.distance
+      invariant every n in network.junctions[next.junction].inflows[..done] {
+        is_settled(network.links[n], next.distance, best, within)
+      }
+
+      invariant every link in network.links {
+        if link.to != next.junction and best.get(link.to) is some(distance) {
+          is_settled(link, distance, best, within)
+            or pending.items().has(Pending { junction: link.to, distance })
+        }
+      }
+
       link = network.links[inflow]
       distance = next.distance + link.length
       if not is_within(distance, within) { continue }
       if best.get(link.from) is some(known) and known <= distance { continue }
+      proof has_longer_route(network.links, link, start, next.distance - base)
       best[link.from] = distance
       pending.push(Pending { junction: link.from, distance }, is_nearer)
     }
   }
 
+  proof settled_is_shortest(network.links, best, start, base, within)
   best
+}
+
+// Whether each distance is within the limit, and comes from a route to `start`.
+pub spec fn are_real(
+  network: Network,
+  best: Map<Size, Distance>,
+  start: Size,
+  base: Distance,
+  within: Distance?,
+) -> Bool {
+  every at, distance in best {
+    at < network.junctions.size
+      and not is_beyond(distance, within)
+      and has_route(network.links, at, start, distance - base)
+  }
+}
+
+// Whether every route to `start` that's within the limit has been matched or beaten.
+pub spec fn are_shortest(
+  links: [Link],
+  best: Map<Size, Distance>,
+  start: Size,
+  base: Distance,
+  within: Distance?,
+) -> Bool {
+  every at: Size {
+    every length: Span {
+      if has_route(links, at, start, length) and not is_beyond(base + length, within) {
+        best.get(at) is some(known) and known <= base + length
+      }
+    }
+  }
 }
