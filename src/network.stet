@@ -5,7 +5,7 @@ import ./terms { Address, BadAddress, Distance, Name, Reach, ReachRefusal }
 pub type Network {
   pub readonly links: List<Link> = [],
   pub readonly junctions: List<Junction> = [],
-  link_numbers: Map<Name, Size> = Map(),
+  pub readonly link_numbers: Map<Name, Size> = Map(),
   junction_numbers: Map<Name, Size> = Map(),
   // No route is longer than this, so a query's sums can't overflow.
   total_length: Distance = 0,
@@ -61,6 +61,10 @@ pub fn Network.add(edit self, reach: Reach) {
     identical(self, old self)
   }
 
+  claim if succeeds {
+    @links.size == old @links.size + 1 and @links[..@links.size - 1] == old @links
+  }
+
   claim if fails :duplicate_reach(_) { (old @links).any(link => link.name == reach.name) }
   claim if fails :circle(names) { (old self).closes_circle(reach, names) }
   claim if fails :network_too_long(_) {
@@ -103,8 +107,17 @@ fn Network.add_junction(edit self, name: Name, rank: Int) -> Size {
   number
 }
 
+pub spec fn Network.has_address(self, address: Address) -> Bool {
+  @link_numbers.get(address.reach) is some(n) and address.offset <= @links[n].length
+}
+
 // Returns the number of the link that an address is on.
 pub fn Network.link_at(self, address: Address) -> Size {
+  claim succeeds == @has_address(address)
+  claim if succeeds {
+    result < @links.size and @links[result].name == address.reach
+  }
+
   number = @link_numbers.get(address.reach) else fail BadAddress.unknown_reach(address.reach)
   length = @links[number].length
   if address.offset > length { fail BadAddress.past_end(address, length) }

@@ -24,18 +24,55 @@ pub type Index {
   gauge_numbers: Map<Name, Size> = Map(),
   placements: List<Placements> = [],  // By link number.
 }
+  // Names and numbers match one to one.
+  claim every name, n in @gauge_numbers { n < @gauges.size and @gauges[n].name == name }
+  claim every n, gauge in @gauges { @gauge_numbers.get(gauge.name) == n }
+  // Each gauge is placed at its address, and nothing else is placed.
+  claim @placements.size == @network.links.size
+  claim every placed in @placements { placed.is_valid() }
+  claim every n, gauge in @gauges {
+    @network.link_numbers.get(gauge.address.reach) is some(link)
+      and gauge.address.offset <= @network.links[link].length
+      and @placements[link].has((gauge.address.offset, n))
+  }
+  claim every link, placed in @placements {
+    every entry in placed.entries() {
+      entry.key.1 < @gauges.size
+        and @gauges[entry.key.1].address.reach == @network.links[link].name
+        and @gauges[entry.key.1].address.offset == entry.key.0
+    }
+  }
 
-pub fn Index.new() -> Index { Index {} }
+pub fn Index.new() -> Index {
+  claim result.network.links.is_empty() and result.gauges.is_empty()
+
+  Index {}
+}
 
 // Adds a reach, and any of its junctions that are new. Reaches can be added in any order, and a
 // refusal changes nothing.
 pub fn Index.add_reach(edit self, reach: Reach) {
+  claim if fails { identical(self, old self) }
+  claim if succeeds {
+    @network.reaches() == (old @network).reaches() + [reach] and @gauges == old @gauges
+  }
+
+  claim if fails :circle(names) { (old @network).closes_circle(reach, names) }
+
   @network.add(reach)
   @placements.push(SortedMap.new())
 }
 
 // Adds a gauge on a reach that's already there. A refusal changes nothing.
 pub fn Index.add_gauge(edit self, gauge: Gauge) {
+  claim succeeds
+    == (@network.has_address(gauge.address)
+      and not (old @gauges).any(other => other.name == gauge.name))
+  claim if fails { identical(self, old self) }
+  claim if succeeds {
+    @gauges == old @gauges + [gauge] and identical(@network, old @network)
+  }
+
   if @gauge_numbers.has(gauge.name) { fail DuplicateGauge { name: gauge.name } }
   link = @network.link_at(gauge.address)
 
@@ -46,7 +83,11 @@ pub fn Index.add_gauge(edit self, gauge: Gauge) {
 }
 
 // Returns the address of the gauge that has this name.
-pub fn Index.locate(self, name: Name) -> Address? { @gauges[try @gauge_numbers.get(name)].address }
+pub fn Index.locate(self, name: Name) -> Address? {
+  claim result == @gauges.first_where(gauge => gauge.name == name)?.address
+
+  @gauges[try @gauge_numbers.get(name)].address
+}
 
 // Fails as `upstream` would if the address isn't on the network.
 pub fn Index.check_address(self, address: Address) { _ = @network.link_at(address) }
