@@ -30,10 +30,14 @@ pub spec fn is_wired(junctions: [Junction], links: [Link]) -> Bool {
       and junctions[link.from].outflows.has(n)
       and link.to < junctions.size
       and junctions[link.to].inflows.has(n)
-  })
-    and every at, junction in junctions {
-      (every n in junction.outflows { n < links.size and links[n].from == at })
-        and every n in junction.inflows { n < links.size and links[n].to == at }
+  }) and every at, junction in junctions { lists_own_links(junction, at, links) }
+}
+
+spec fn lists_own_links(junction: Junction, at: Int, links: [Link]) -> Bool {
+  (every n in junction.outflows { n < links.size and links[n].from == at })
+    and (every n in junction.inflows { n < links.size and links[n].to == at })
+    and every j in 0..junction.inflows.size {
+      every i in 0..j { junction.inflows[i] != junction.inflows[j] }
     }
 }
 

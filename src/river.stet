@@ -1,7 +1,7 @@
 // An index of the gauges along a river network. This is the module that the library's users import.
 import sorted { SortedMap }
 import ./network { Network }
-import ./search { is_within }
+import ./search { Stretch, flows, is_beyond, is_within }
 import ./terms
 
 pub type Name = terms.Name
@@ -95,40 +95,125 @@ pub fn Index.check_address(self, address: Address) { _ = @network.link_at(addres
 // Returns the gauges whose water reaches a point, nearest first and then by name. Each is listed
 // once, at its shortest distance. With `within`, it leaves out those that are further than that.
 pub fn Index.upstream(self, point: Address, within: Distance? = none) -> List<Found> {
-  start = @network.link_at(point)
-  var found = List<Found>()
-  @collect(edit found, start, point.offset, 0, within)
+  claim succeeds == @network.has_address(point)
 
-  // Each link ends at just one junction, so none is collected twice.
-  link = @network.links[start]
-  for junction, distance in search.distances(
-    @network,
-    link.from,
-    link.length - point.offset,
-    within,
-  ) {
-    for inflow in @network.junctions[junction].inflows {
-      @collect(edit found, inflow, 0, distance, within)
+  // Each gauge that's listed is really that far upstream, and within the limit.
+  claim if succeeds {
+    every item in result {
+      @gauges.has(item.gauge)
+        and flows(@network, item.gauge.address, point, item.distance)
+        and not is_beyond(item.distance, within)
     }
+  }
+
+  // No gauge is missed, and none has a shorter way than the one that's listed.
+  claim if succeeds {
+    every gauge in @gauges {
+      every distance: Distance {
+        if flows(@network, gauge.address, point, distance) and not is_beyond(distance, within) {
+          any item in result { item.gauge == gauge and item.distance <= distance }
+        }
+      }
+    }
+  }
+
+  claim if succeeds { has_no_repeats(result) }
+  claim if succeeds {
+    every j in 0..result.size {
+      every i in 0..j {
+        (result[i].distance, result[i].gauge.name) < (result[j].distance, result[j].gauge.name)
+      }
+    }
+  }
+
+  stretches = search.stretches(@network, point, within)
+  var found = List<Found>()
+  for done, stretch in stretches {
+    invariant has_no_repeats(found)
+    invariant every item in found {
+      any earlier in stretches[..done] { @is_found_on(item, earlier, within) }
+    }
+
+    invariant every earlier in stretches[..done] { @has_all_on(found, earlier, within) }
+
+    found.append(@gauges_on(stretch, within))
   }
 
   found.sort_by(item => (item.distance, item.gauge.name[..]))
   found
 }
 
-// Adds a link's gauges from the offset `low` up, given that `low` is `base` from the query's point.
-fn Index.collect(
-  self,
-  edit found: List<Found>,
-  link: Size,
-  low: Distance,
-  base: Distance,
+// No listed gauge is below the point: not on its reach, and not anywhere that its water goes.
+pub proof fn lists_nothing_below(
+  index: Index,
+  point: Address,
   within: Distance?,
+  item: Found,
+  distance: Length,
 ) {
-  for entry in @placements[link].iter().at_least((low, 0)) {
+  claim if index.upstream(point, within) returns found and found.has(item) {
+    not (item.gauge.address.reach == point.reach and item.gauge.address.offset < point.offset)
+      and not flows(index.network, point, item.gauge.address, distance)
+  }
+
+  search.flows_one_way(index.network, item.gauge.address, point, item.distance, distance)
+}
+
+fn Index.gauges_on(self, stretch: Stretch, within: Distance?) -> List<Found> {
+  proved require stretch.link < @network.links.size
+  claim every item in result { @is_found_on(item, stretch, within) }
+  claim @has_all_on(result, stretch, within), has_no_repeats(result)
+
+  var found = List<Found>()
+  entries = @placements[stretch.link].iter().at_least((stretch.low, 0))
+  spec all = entries.entries()
+  proof entries.is_ascending_when_valid()
+  prove every i in 0..all.size {
+    all[i].key.1 < @gauges.size and @gauges[all[i].key.1].address.offset == all[i].key.0
+  }
+
+  prove every j in 0..all.size {
+    every i in 0..j { all[i].key.1 != all[j].key.1 }
+  }
+
+  for entry in entries {
+    invariant _rest.is_valid() and not _rest.is_reversed()
+    invariant found.size <= all.size and _rest.entries() == all[found.size..]
+    invariant every i, item in found {
+      all[i].key.1 < @gauges.size
+        and item.gauge == @gauges[all[i].key.1]
+        and @is_found_on(item, stretch, within)
+    }
+
     (offset, number) = entry.key
-    distance = base + (offset - low)
+    distance = stretch.base + (offset - stretch.low)
     if not is_within(distance, within) { break }
     found.push(Found { gauge: @gauges[number], distance })
+  }
+
+  found
+}
+
+spec fn has_no_repeats(found: [Found]) -> Bool {
+  every j in 0..found.size {
+    every i in 0..j { found[i].gauge.name != found[j].gauge.name }
+  }
+}
+
+spec fn Index.is_found_on(self, item: Found, stretch: Stretch, within: Distance?) -> Bool {
+  @gauges.has(item.gauge)
+    and stretch.holds(@network, item.gauge.address)
+    and item.distance == stretch.distance_to(item.gauge.address)
+    and not is_beyond(item.distance, within)
+}
+
+spec fn Index.has_all_on(self, found: [Found], stretch: Stretch, within: Distance?) -> Bool {
+  every gauge in @gauges {
+    if stretch.holds(@network, gauge.address)
+        and not is_beyond(stretch.distance_to(gauge.address), within) {
+      any item in found {
+        item.gauge == gauge and item.distance == stretch.distance_to(gauge.address)
+      }
+    }
   }
 }

@@ -4,7 +4,7 @@ part proofs/search
 
 import ./flow { Link, is_route }
 import ./network { Network }
-import ./terms { Distance, Span }
+import ./terms { Address, Distance, Span }
 
 data Pending { junction: Size, distance: Distance }
 
@@ -31,9 +31,123 @@ pub spec fn has_route(links: [Link], from: Int, to: Int, length: Span) -> Bool {
   }
 }
 
+// Whether water can travel just this far from one address to another, either down one reach, or
+// off the end of its own, along a route and down the other's.
+pub spec fn flows(network: Network, from: Address, to: Address, distance: Span) -> Bool {
+  source = network.link_numbers.get(from.reach) else return false
+  target = network.link_numbers.get(to.reach) else return false
+  between = distance - from.offset - (network.links[target].length - to.offset)
+  (from.reach == to.reach and from.offset >= to.offset and distance == from.offset - to.offset)
+    or has_route(network.links, network.links[source].to, network.links[target].from, between)
+}
+
+// The part of a link from the offset `low` up, where `low` is `base` from the query's point.
+pub data Stretch { link: Size, low: Distance, base: Distance }
+
+pub spec fn Stretch.holds(self, network: Network, address: Address) -> Bool {
+  network.link_numbers.get(address.reach) == @link and address.offset >= @low
+}
+
+pub spec fn Stretch.distance_to(self, address: Address) -> Span { @base + address.offset - @low }
+
+// Returns the stretches of channel whose water reaches a point, each at its shortest distance.
+pub fn stretches(network: Network, point: Address, within: Distance?) -> List<Stretch> {
+  claim succeeds == network.has_address(point)
+  claim if succeeds {
+    every stretch in result { stretch.link < network.links.size }
+  }
+
+  claim if succeeds {
+    every j in 0..result.size {
+      every i in 0..j { result[i].link != result[j].link }
+    }
+  }
+
+  claim if succeeds {
+    every stretch in result {
+      every address: Address {
+        if stretch.holds(network, address) {
+          flows(network, address, point, stretch.distance_to(address))
+        }
+      }
+    }
+  }
+
+  claim if succeeds {
+    every address: Address {
+      every distance: Distance {
+        if flows(network, address, point, distance) and not is_beyond(distance, within) {
+          any stretch in result {
+            stretch.holds(network, address) and stretch.distance_to(address) <= distance
+          }
+        }
+      }
+    }
+  }
+
+  start = network.link_at(point)
+  link = network.links[start]
+  best = distances(network, link.from, link.length - point.offset, within)
+  proof has_no_way_back(network, link)
+  proof no_route_is_negative(network.links)
+  prove not best.has(link.to)
+  inflows = inflows_of(network, best)
+  [Stretch { link: start, low: point.offset, base: 0 }] + inflows
+}
+
+// Returns the whole of each link that ends at one of these junctions.
+fn inflows_of(network: Network, best: Map<Size, Distance>) -> List<Stretch> {
+  proved require every at, _ in best { at < network.junctions.size }
+  claim every stretch in result {
+    stretch.link < network.links.size
+      and stretch.low == 0
+      and best.get(network.links[stretch.link].to) == stretch.base
+  }
+
+  claim every n, link in network.links {
+    if best.has(link.to) {
+      any stretch in result { stretch.link == n }
+    }
+  }
+
+  claim every j in 0..result.size {
+    every i in 0..j { result[i].link != result[j].link }
+  }
+
+  var found = List<Stretch>()
+  for at, base in best {
+    invariant every stretch in found {
+      stretch.link < network.links.size
+        and stretch.low == 0
+        and best.get(network.links[stretch.link].to) == stretch.base
+        and not _rest.has(network.links[stretch.link].to)
+    }
+
+    invariant every n, link in network.links {
+      if best.has(link.to) and not _rest.has(link.to) {
+        any stretch in found { stretch.link == n }
+      }
+    }
+
+    invariant every j in 0..found.size {
+      every i in 0..j { found[i].link != found[j].link }
+    }
+
+    spec before = found
+    inflows = network.junctions[at].inflows
+    for done, link in inflows {
+      invariant found == before + inflows[..done].map(n => Stretch { link: n, low: 0, base })
+
+      found.push(Stretch { link, low: 0, base })
+    }
+  }
+
+  found
+}
+
 // Returns the shortest distance to `start` and to each junction above it that's within the limit,
 // given that `start` itself is at the distance `base`.
-pub fn distances(
+fn distances(
   network: Network,
   start: Size,
   base: Distance,
@@ -95,7 +209,7 @@ pub fn distances(
 }
 
 // Whether each distance is within the limit, and comes from a route to `start`.
-pub spec fn are_real(
+spec fn are_real(
   network: Network,
   best: Map<Size, Distance>,
   start: Size,
@@ -110,7 +224,7 @@ pub spec fn are_real(
 }
 
 // Whether every route to `start` that's within the limit has been matched or beaten.
-pub spec fn are_shortest(
+spec fn are_shortest(
   links: [Link],
   best: Map<Size, Distance>,
   start: Size,

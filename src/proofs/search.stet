@@ -83,3 +83,67 @@ proof fn has_longer_route(links: [Link], link: Link, to: Size, length: Span) {
     has_this_route(links, Route { links: [link] + route.links }, link.from, to)
   }
 }
+
+proof fn has_no_way_back(network: Network, link: Link) {
+  require network.links.has(link)
+  claim every length: Span { not has_route(network.links, link.to, link.from, length) }
+
+  prove every route: Route { not is_route(network.links, route.links, link.to, link.from) } by {
+    if is_route(network.links, route.links, link.to, link.from) and not route.links.is_empty() {
+      flow.ranks_rise(network.junctions, network.links, route.links, link.to, link.from)
+    }
+  }
+}
+
+proof fn no_route_is_negative(links: [Link]) {
+  claim every from: Size {
+    every to: Size {
+      every length: Span {
+        if has_route(links, from, to, length) { length >= 0 }
+      }
+    }
+  }
+}
+
+proof fn route_raises_rank(network: Network, from: Size, to: Size, length: Span) {
+  require from < network.junctions.size, to < network.junctions.size
+  claim if has_route(network.links, from, to, length) {
+    network.junctions[from].rank <= network.junctions[to].rank
+  }
+
+  prove every route: Route {
+    if is_route(network.links, route.links, from, to) {
+      network.junctions[from].rank <= network.junctions[to].rank
+    }
+  } by {
+    if not route.links.is_empty() {
+      flow.ranks_rise(network.junctions, network.links, route.links, from, to)
+    }
+  }
+}
+
+// If water flows from one address to another, then it can't flow any distance back.
+pub proof fn flows_one_way(network: Network, from: Address, to: Address, there: Span, back: Span) {
+  claim if flows(network, from, to, there) {
+    (from.reach != to.reach or from.offset >= to.offset)
+      and (back <= 0 or not flows(network, to, from, back))
+  }
+
+  if network.link_numbers.get(from.reach) is some(m)
+      and network.link_numbers.get(to.reach) is some(n) {
+    source = network.links[m]
+    target = network.links[n]
+    route_raises_rank(
+      network,
+      source.to,
+      target.from,
+      there - from.offset - (target.length - to.offset),
+    )
+    route_raises_rank(
+      network,
+      target.to,
+      source.from,
+      back - to.offset - (source.length - from.offset),
+    )
+  }
+}
