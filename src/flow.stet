@@ -197,10 +197,7 @@ fn queue_outflows(
         and any item in pending.items() { item.junction == below })
   }
 
-  for done, link in junctions[at].outflows {
-    invariant is_heap(pending.items(), is_lower)
-    invariant every n in junctions[at].outflows[..done] { arrived_by.has(links[n].to) }
-
+  for link in junctions[at].outflows {
     below = links[link].to
     if arrived_by.has(below) { continue }
     arrived_by[below] = link

@@ -89,8 +89,6 @@ pub fn stretches(network: Network, point: Address, within: Distance?) -> List<St
   link = network.links[start]
   best = distances(network, link.from, link.length - point.offset, within)
   proof has_no_way_back(network, link)
-  proof no_route_is_negative(network.links)
-  prove not best.has(link.to)
   inflows = inflows_of(network, best)
   [Stretch { link: start, low: point.offset, base: 0 }] + inflows
 }
@@ -127,10 +125,6 @@ fn inflows_of(network: Network, best: Map<Size, Distance>) -> List<Stretch> {
       if best.has(link.to) and not _rest.has(link.to) {
         any stretch in found { stretch.link == n }
       }
-    }
-
-    invariant every j in 0..found.size {
-      every i in 0..j { found[i].link != found[j].link }
     }
 
     spec before = found

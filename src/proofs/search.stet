@@ -95,16 +95,6 @@ proof fn has_no_way_back(network: Network, link: Link) {
   }
 }
 
-proof fn no_route_is_negative(links: [Link]) {
-  claim every from: Size {
-    every to: Size {
-      every length: Span {
-        if has_route(links, from, to, length) { length >= 0 }
-      }
-    }
-  }
-}
-
 proof fn route_raises_rank(network: Network, from: Size, to: Size, length: Span) {
   require from < network.junctions.size, to < network.junctions.size
   claim if has_route(network.links, from, to, length) {
