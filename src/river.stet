@@ -5,6 +5,7 @@ import ./search { Stretch, flows, is_beyond, is_within }
 import ./terms
 
 pub type Name = terms.Name
+pub type Span = terms.Span
 pub type Distance = terms.Distance
 pub type Length = terms.Length
 pub type Reach = terms.Reach
@@ -83,14 +84,18 @@ pub fn Index.add_gauge(edit self, gauge: Gauge) {
 }
 
 // Returns the address of the gauge that has this name.
-pub fn Index.locate(self, name: Name) -> Address? {
+pub fn Index.locate(self, name: Str) -> Address? {
   claim result == @gauges.first_where(gauge => gauge.name == name)?.address
 
   @gauges[try @gauge_numbers.get(name)].address
 }
 
 // Fails as `upstream` would if the address isn't on the network.
-pub fn Index.check_address(self, address: Address) { _ = @network.link_at(address) }
+pub fn Index.check_address(self, address: Address) {
+  claim succeeds == @network.has_address(address)
+
+  _ = @network.link_at(address)
+}
 
 // Returns the gauges whose water reaches a point, nearest first and then by name. Each is listed
 // once, at its shortest distance. With `within`, it leaves out those that are further than that.

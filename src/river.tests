@@ -16,7 +16,14 @@ test "a gauge can be anywhere on its reach, including both ends and beside anoth
   index = index_of([("r", "a", "b", 10)], [("low", "r", 0), ("high", "r", 10), ("twin", "r", 10)])
   expect index.locate("low") == at("r", 0)
   expect index.locate("high") == at("r", 10) and index.locate("twin") == at("r", 10)
-  expect index.locate("other") is none
+  expect index.locate("other") is none and index.locate("") is none
+}
+
+fn read_length(text: Str) -> Length? { Length.of(try Span.read(text)) }
+
+test "a caller can check outside data without a panic" {
+  expect read_length("2.5") == 2.5 and read_length(each("0", "-1", "far")) is none
+  expect Name.of("") is none and Distance.of(Span(-1)) is none
 }
 
 test "a refused gauge leaves no trace" {
