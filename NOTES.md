@@ -16,3 +16,16 @@
    and the refusal names that circle's reaches.
 5. A refused addition leaves the index as it was.
 6. A long chain of braids doesn't make a query crawl.
+
+## Other rules
+- Reaches, junctions and gauges each have their own names, which are compared exactly, including
+  case. A reach's or a gauge's name can't be used twice, even for an identical one.
+- Reaches can come in any order, and the network can have separate rivers and several mouths.
+- Nothing can be removed or moved once it's added.
+- If a reach would close several circles, the refusal names one of them.
+- All the reaches' lengths have to add up to at most 9,223,372,036,854.775807, so that no distance
+  can overflow. A reach that would pass that is refused.
+- Each CSV file is UTF-8 and needs its header. Columns can be in any order, others are ignored, and
+  spaces around a cell are dropped.
+- The command stops at the first bad row, gives its file and line, and prints no answers.
+- A batch answers its queries in the file's order, and one that finds nothing prints no row.
