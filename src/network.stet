@@ -47,6 +47,29 @@ pub spec fn Network.closes_circle(self, reach: Reach, names: [Name]) -> Bool {
   }
 }
 
+pub spec fn Network.has_reach(self, name: Name) -> Bool { @links.any(link => link.name == name) }
+
+// Whether the lengths of all the reaches, with this one, still add up to a Distance.
+pub spec fn Network.has_room_for(self, reach: Reach) -> Bool {
+  (@links.sum(link => link.length) + reach.length).units <= Int.max_value()
+}
+
+// Whether a reach has a new name, isn't too long, and would close no circle.
+pub spec fn Network.can_add(self, reach: Reach) -> Bool {
+  not @has_reach(reach.name)
+    and @has_room_for(reach)
+    and every names: List<Name> { not @closes_circle(reach, names) }
+}
+
+// Whether a refusal says something that's true of this reach.
+pub spec fn Network.has_grounds(self, reach: Reach, refusal: ReachRefusal) -> Bool {
+  match refusal {
+    :duplicate_reach(name) => name == reach.name and @has_reach(name)
+    :circle(names) => @closes_circle(reach, names)
+    :network_too_long(name) => name == reach.name and not @has_room_for(reach)
+  }
+}
+
 pub fn Network.new() -> Network {
   claim result.links.is_empty()
 
@@ -55,6 +78,8 @@ pub fn Network.new() -> Network {
 
 // Adds a reach, and any of its junctions that are new. A refusal changes nothing.
 pub fn Network.add(edit self, reach: Reach) {
+  claim succeeds == (old self).can_add(reach)
+  claim if fails refusal { (old self).has_grounds(reach, refusal) }
   claim if succeeds {
     @reaches() == (old self).reaches() + [reach]
   } else {
@@ -65,14 +90,12 @@ pub fn Network.add(edit self, reach: Reach) {
     @links.size == old @links.size + 1 and @links[..@links.size - 1] == old @links
   }
 
-  claim if fails :duplicate_reach(_) { (old @links).any(link => link.name == reach.name) }
-  claim if fails :circle(names) { (old self).closes_circle(reach, names) }
-  claim if fails :network_too_long(_) {
-    ((old @links).sum(link => link.length) + reach.length).units > Int.max_value()
+  if @link_numbers.has(reach.name) { fail ReachRefusal.duplicate_reach(reach.name) }
+  if reach.from == reach.to {
+    prove @closes_circle(reach, [reach.name])
+    fail ReachRefusal.circle([reach.name])
   }
 
-  if @link_numbers.has(reach.name) { fail ReachRefusal.duplicate_reach(reach.name) }
-  if reach.from == reach.to { fail ReachRefusal.circle([reach.name]) }
   total_length =
     @total_length.checked_add(reach.length) else fail ReachRefusal.network_too_long(reach.name)
 
@@ -81,6 +104,12 @@ pub fn Network.add(edit self, reach: Reach) {
     (some(from), some(to)) => {
       flow.make_room(edit @junctions, @links, from, to) catch way_back {
         fail ReachRefusal.circle([reach.name] + way_back.route.map(link => link.name))
+      }
+
+      prove every route: List<Link> { not is_route(@links, route, to, from) } by {
+        if is_route(@links, route, to, from) {
+          flow.ranks_rise(@junctions, @links, route, to, from)
+        }
       }
 
       (from, to)

@@ -45,6 +45,13 @@ test "lengths whose sum would overflow are refused" {
   expect network == before
 }
 
+test "the lengths may add up to the largest distance, and no more" {
+  var network = network_of([Reach { ..reach("r", "a", "b"), length: 9_223_372_036_854 }])
+  last = Reach { ..reach("s", "c", "d"), length: 0.775807 }
+  expect network.add(Reach { ..last, length: 0.775808 }) fails :network_too_long("s")
+  expect network.add(last) succeeds
+}
+
 // Says whether water gets from one junction to another, by spreading it until nothing changes.
 fn flows(reaches: [Reach], from: Name, to: Name) -> Bool {
   var wet = Set<Name>.of([from])

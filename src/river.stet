@@ -53,12 +53,12 @@ pub fn Index.new() -> Index {
 // Adds a reach, and any of its junctions that are new. Reaches can be added in any order, and a
 // refusal changes nothing.
 pub fn Index.add_reach(edit self, reach: Reach) {
+  claim succeeds == (old @network).can_add(reach)
+  claim if fails refusal { (old @network).has_grounds(reach, refusal) }
   claim if fails { identical(self, old self) }
   claim if succeeds {
     @network.reaches() == (old @network).reaches() + [reach] and @gauges == old @gauges
   }
-
-  claim if fails :circle(names) { (old @network).closes_circle(reach, names) }
 
   @network.add(reach)
   @placements.push(SortedMap.new())

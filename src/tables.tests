@@ -39,6 +39,8 @@ test "a refusal gives its line" {
   expect complaint("r,a,b,1\ns,b,c,1\nt,c,a,1\n")
     == "line 4: water would flow in a circle through t -> r -> s"
   expect complaint("r,a,b,1\nr,b,c,1\n") == "line 3: there's already a reach named r"
+  expect complaint("r,a,b,9223372036854\ns,b,c,1\n")
+    == "line 3: reach s would make the network's total length too large"
   expect complaint("r,a,b,1\n", "g,s,0\n") == "line 2: there's no reach named s"
   expect complaint("r,a,b,1\n", "g,r,0\ng,r,1\n") == "line 3: there's already a gauge named g"
   expect complaint("r,a,b,1\n", "g,r,1.5\n")
