@@ -140,9 +140,20 @@ pub spec fn Network.has_address(self, address: Address) -> Bool {
   @link_numbers.get(address.reach) is some(n) and address.offset <= @links[n].length
 }
 
+// Whether a complaint says something that's true of this address.
+pub spec fn Network.is_fault_of(self, address: Address, fault: BadAddress) -> Bool {
+  match fault {
+    :unknown_reach(name) => name == address.reach and not @has_reach(name)
+    :past_end(named, length) => named == address
+      and address.offset > length
+      and @links.any(link => link.name == address.reach and link.length == length)
+  }
+}
+
 // Returns the number of the link that an address is on.
 pub fn Network.link_at(self, address: Address) -> Size {
   claim succeeds == @has_address(address)
+  claim if fails fault { @is_fault_of(address, fault) }
   claim if succeeds {
     result < @links.size and @links[result].name == address.reach
   }

@@ -69,6 +69,11 @@ pub fn Index.add_gauge(edit self, gauge: Gauge) {
   claim succeeds
     == (@network.has_address(gauge.address)
       and not (old @gauges).any(other => other.name == gauge.name))
+  claim if fails BadAddress(fault) { @network.is_fault_of(gauge.address, fault) }
+  claim if fails DuplicateGauge { name } {
+    name == gauge.name and @gauges.any(other => other.name == name)
+  }
+
   claim if fails { identical(self, old self) }
   claim if succeeds {
     @gauges == old @gauges + [gauge] and identical(@network, old @network)
@@ -93,6 +98,7 @@ pub fn Index.locate(self, name: Str) -> Address? {
 // Fails as `upstream` would if the address isn't on the network.
 pub fn Index.check_address(self, address: Address) {
   claim succeeds == @network.has_address(address)
+  claim if fails fault { @network.is_fault_of(address, fault) }
 
   _ = @network.link_at(address)
 }
@@ -101,6 +107,7 @@ pub fn Index.check_address(self, address: Address) {
 // once, at its shortest distance. With `within`, it leaves out those that are further than that.
 pub fn Index.upstream(self, point: Address, within: Distance? = none) -> List<Found> {
   claim succeeds == @network.has_address(point)
+  claim if fails fault { @network.is_fault_of(point, fault) }
 
   // Each gauge that's listed is really that far upstream, and within the limit.
   claim if succeeds {

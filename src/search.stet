@@ -53,6 +53,7 @@ pub spec fn Stretch.distance_to(self, address: Address) -> Span { @base + addres
 // Returns the stretches of channel whose water reaches a point, each at its shortest distance.
 pub fn stretches(network: Network, point: Address, within: Distance?) -> List<Stretch> {
   claim succeeds == network.has_address(point)
+  claim if fails fault { network.is_fault_of(point, fault) }
   claim if succeeds {
     every stretch in result { stretch.link < network.links.size }
   }
