@@ -119,6 +119,7 @@ fn crowded_junctions(junctions: [Junction], links: [Link], from: Size, to: Size)
     junctions[to].rank <= junctions[from].rank
   proved require is_wired(junctions, links), is_ranked(junctions, links)
   claim if fails WayBack { route } { is_route(links, route, to, from) }
+  claim terminates
   claim if succeeds { result.has(to) and is_crowd(junctions, result, from) }
   claim if succeeds {
     every link in links {
@@ -134,7 +135,7 @@ fn crowded_junctions(junctions: [Junction], links: [Link], from: Size, to: Size)
   while pending.pop(is_lower) is some(next) {
     invariant is_crowd(junctions, crowded, from)
     invariant is_heap(pending.items(), is_lower)
-    invariant is_trail(links, arrived_by, to)
+    invariant is_trail(junctions, links, arrived_by, to)
     invariant every item in pending.items() {
       item.junction < junctions.size
         and item.rank == junctions[item.junction].rank
@@ -151,14 +152,20 @@ fn crowded_junctions(junctions: [Junction], links: [Link], from: Size, to: Size)
       if crowded.has(link.from) { arrived_by.has(link.to) }
     }
 
+    // Each junction is queued at most once.
+    invariant crowded.size + pending.size == arrived_by.size + 1
+    invariant arrived_by.size <= junctions.size
+    decreases junctions.size + 1 - crowded.size
+
     if next.junction == from {
-      fail WayBack { route: trace_back(links, arrived_by, to, from) }
+      fail WayBack { route: trace_back(proof_only(junctions), links, arrived_by, to, from) }
     }
 
     if next.rank > base + crowded.size * (crowded.size + 1) { break }
 
     crowded.push(next.junction)
     queue_outflows(junctions, links, next.junction, edit pending, edit arrived_by)
+    proof pigeonhole_in_range(arrived_by.keys(), at => at, 0, junctions.size)
   }
 
   crowded
@@ -175,6 +182,7 @@ fn queue_outflows(
   proved require at < junctions.size, is_wired(junctions, links), is_ranked(junctions, links)
   proved require is_heap(pending.items(), is_lower)
   claim is_heap(pending.items(), is_lower)
+  claim pending.size - old pending.size == arrived_by.size - old arrived_by.size
   claim every link in links {
     if link.from == at { arrived_by.has(link.to) }
   }
@@ -219,23 +227,43 @@ spec fn is_crowd(junctions: [Junction], crowded: [Size], from: Size) -> Bool {
     }
 }
 
-// Whether each junction was reached by a link from `start`, or from another that was reached.
-spec fn is_trail(links: [Link], arrived_by: Map<Size, Size>, start: Size) -> Bool {
-  every at, n in arrived_by {
+// Whether each junction was reached by a link from `start`, or from another that was reached. Ranks
+// rise along the way, so the trail can't loop.
+spec fn is_trail(
+  junctions: [Junction],
+  links: [Link],
+  arrived_by: Map<Size, Size>,
+  start: Size,
+) -> Bool {
+  start < junctions.size and every at, n in arrived_by {
     n < links.size
       and links[n].to == at
       and (links[n].from == start or arrived_by.has(links[n].from))
+      and at < junctions.size
+      and links[n].from < junctions.size
+      and junctions[start].rank <= junctions[links[n].from].rank < junctions[at].rank
   }
 }
 
 // Returns the links by which a walk got from `start` to `end`.
-fn trace_back(links: [Link], arrived_by: Map<Size, Size>, start: Size, end: Size) -> List<Link> {
-  proved require is_trail(links, arrived_by, start)
+fn trace_back(
+  junctions: ProofOnly<[Junction]>,
+  links: [Link],
+  arrived_by: Map<Size, Size>,
+  start: Size,
+  end: Size,
+) -> List<Link> {
+  proved require is_trail(junctions, links, arrived_by, start), end == start or arrived_by.has(end)
+  claim terminates
+  claim never panics
   claim is_route(links, result, start, end)
 
+  spec ranks = junctions.map(junction => junction.rank)
   var route = List<Link>(), at = end
   while at != start {
     invariant is_route(links, route.reversed(), at, end)
+    invariant at == start or arrived_by.has(at)
+    decreases ranks[at] - ranks[start]
 
     link = arrived_by.get(at) else panic("the walk came to each junction but its start by a link")
     route.push(links[link])

@@ -53,6 +53,7 @@ pub fn Index.new() -> Index {
 // Adds a reach, and any of its junctions that are new. Reaches can be added in any order, and a
 // refusal changes nothing.
 pub fn Index.add_reach(edit self, reach: Reach) {
+  claim terminates
   claim succeeds == (old @network).can_add(reach)
   claim if fails refusal { (old @network).has_grounds(reach, refusal) }
   claim if fails { identical(self, old self) }
