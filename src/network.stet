@@ -7,7 +7,7 @@ pub type Network {
   pub readonly junctions: List<Junction> = [],
   pub readonly link_numbers: Map<Name, Size> = Map(),
   junction_numbers: Map<Name, Size> = Map(),
-  // No route is longer than this, so a query's sums can't overflow.
+  // No route is longer than this (search.flows_within_total), so a query's sums can't overflow.
   total_length: Distance = 0,
 }
   claim is_wired(@junctions, @links), is_ranked(@junctions, @links)

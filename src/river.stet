@@ -91,6 +91,7 @@ pub fn Index.add_gauge(edit self, gauge: Gauge) {
 
 // Returns the address of the gauge that has this name.
 pub fn Index.locate(self, name: Str) -> Address? {
+  claim never panics
   claim result == @gauges.first_where(gauge => gauge.name == name)?.address
 
   @gauges[try @gauge_numbers.get(name)].address
@@ -98,6 +99,7 @@ pub fn Index.locate(self, name: Str) -> Address? {
 
 // Fails as `upstream` would if the address isn't on the network.
 pub fn Index.check_address(self, address: Address) {
+  claim never panics
   claim succeeds == @network.has_address(address)
   claim if fails fault { @network.is_fault_of(address, fault) }
 
@@ -107,6 +109,7 @@ pub fn Index.check_address(self, address: Address) {
 // Returns the gauges whose water reaches a point, nearest first and then by name. Each is listed
 // once, at its shortest distance. With `within`, it leaves out those that are further than that.
 pub fn Index.upstream(self, point: Address, within: Distance? = none) -> List<Found> {
+  claim never panics
   claim succeeds == @network.has_address(point)
   claim if fails fault { @network.is_fault_of(point, fault) }
 
@@ -149,6 +152,14 @@ pub fn Index.upstream(self, point: Address, within: Distance? = none) -> List<Fo
 
     invariant every earlier in stretches[..done] { @has_all_on(found, earlier, within) }
 
+    prove every gauge in @gauges {
+      if stretch.holds(@network, gauge.address) {
+        stretch.distance_to(gauge.address).units <= Int.max_value()
+      }
+    } by {
+      search.flows_within_total(@network, gauge.address, point, stretch.distance_to(gauge.address))
+    }
+
     found.append(@gauges_on(stretch, within))
   }
 
@@ -174,6 +185,13 @@ pub proof fn lists_nothing_below(
 
 fn Index.gauges_on(self, stretch: Stretch, within: Distance?) -> List<Found> {
   proved require stretch.link < @network.links.size
+  proved require every gauge in @gauges {
+    if stretch.holds(@network, gauge.address) {
+      stretch.distance_to(gauge.address).units <= Int.max_value()
+    }
+  }
+
+  claim never panics
   claim every item in result { @is_found_on(item, stretch, within) }
   claim @has_all_on(result, stretch, within), has_no_repeats(result)
 

@@ -2,7 +2,7 @@
 // once, however many braids lead to it, and looks at nothing past the limit.
 part proofs/search
 
-import ./flow { Link, is_route }
+import ./flow { Junction, Link, is_ranked, is_route }
 import ./network { Network }
 import ./terms { Address, Distance, Span }
 
@@ -41,6 +41,29 @@ pub spec fn flows(network: Network, from: Address, to: Address, distance: Span) 
     or has_route(network.links, network.links[source].to, network.links[target].from, between)
 }
 
+// Water never travels further than all the reaches put together, so each distance fits a Distance.
+pub proof fn flows_within_total(network: Network, from: Address, to: Address, distance: Span) {
+  claim if network.has_address(from)
+      and network.has_address(to)
+      and flows(network, from, to, distance) {
+    0 <= distance <= network.links.sum(link => link.length) and distance.units <= Int.max_value()
+  }
+
+  if network.link_numbers.get(from.reach) is some(m)
+      and network.link_numbers.get(to.reach) is some(n) {
+    source = network.links[m]
+    target = network.links[n]
+    link_is_counted(network.junctions, network.links, source)
+    link_is_counted(network.junctions, network.links, target)
+    route_is_counted(
+      network,
+      source.to,
+      target.from,
+      distance - from.offset - (target.length - to.offset),
+    )
+  }
+}
+
 // The part of a link from the offset `low` up, where `low` is `base` from the query's point.
 pub data Stretch { link: Size, low: Distance, base: Distance }
 
@@ -54,6 +77,7 @@ pub spec fn Stretch.distance_to(self, address: Address) -> Span { @base + addres
 pub fn stretches(network: Network, point: Address, within: Distance?) -> List<Stretch> {
   claim succeeds == network.has_address(point)
   claim if fails fault { network.is_fault_of(point, fault) }
+  claim never panics
   claim if succeeds {
     every stretch in result { stretch.link < network.links.size }
   }
@@ -88,6 +112,7 @@ pub fn stretches(network: Network, point: Address, within: Distance?) -> List<St
 
   start = network.link_at(point)
   link = network.links[start]
+  proof routes_fit(network, link)
   best = distances(network, link.from, link.length - point.offset, within)
   proof has_no_way_back(network, link)
   inflows = inflows_of(network, best)
@@ -149,6 +174,8 @@ fn distances(
   within: Distance?,
 ) -> Map<Size, Distance> {
   proved require start < network.junctions.size
+  proved require leaves_room(network.links, start, base)
+  claim never panics
   claim are_real(network, result, start, base, within)
   claim are_shortest(network.links, result, start, base, within)
 
@@ -190,10 +217,10 @@ fn distances(
       }
 
       link = network.links[inflow]
+      proof has_longer_route(network.links, link, start, next.distance - base)
       distance = next.distance + link.length
       if not is_within(distance, within) { continue }
       if best.get(link.from) is some(known) and known <= distance { continue }
-      proof has_longer_route(network.links, link, start, next.distance - base)
       best[link.from] = distance
       pending.push(Pending { junction: link.from, distance }, is_nearer)
     }
@@ -202,6 +229,20 @@ fn distances(
   proof settled_is_shortest(network.links, best, start, base, within)
   best
 }
+
+// Whether `base` and the length of any route to `start` add up to a Distance.
+spec fn leaves_room(links: [Link], start: Size, base: Span) -> Bool {
+  every at: Size {
+    every length: Sum {
+      if has_route(links, at, start, length.value) {
+        (base + length.value).units <= Int.max_value()
+      }
+    }
+  }
+}
+
+// Unlike a Span, this can be of any size.
+spec data Sum { value: Span }
 
 // Whether each distance is within the limit, and comes from a route to `start`.
 spec fn are_real(

@@ -137,3 +137,76 @@ pub proof fn flows_one_way(network: Network, from: Address, to: Address, there: 
     )
   }
 }
+
+// The total length of the links that start at this rank or further down.
+spec fn length_below(junctions: [Junction], links: [Link], rank: Int) -> Span {
+  claim 0 <= result <= links.sum(link => link.length)
+
+  links.sum(link => if junctions.get(link.from) is some(top) and top.rank >= rank {
+    link.length
+  } else {
+    0
+  })
+}
+
+proof fn link_is_counted(junctions: [Junction], links: [Link], link: Link) {
+  require is_ranked(junctions, links), links.has(link)
+  claim link.length + length_below(junctions, links, junctions[link.to].rank)
+    <= length_below(junctions, links, junctions[link.from].rank)
+}
+
+// Ranks rise along a route, so it uses no link twice.
+proof fn route_is_counted(network: Network, from: Size, to: Size, length: Span) {
+  require from < network.junctions.size, to < network.junctions.size
+  claim if has_route(network.links, from, to, length) {
+    0 <= length
+      and length + length_below(network.junctions, network.links, network.junctions[to].rank)
+        <= length_below(network.junctions, network.links, network.junctions[from].rank)
+  }
+
+  prove every route: Route {
+    if is_route(network.links, route.links, from, to) {
+      route_length(route.links)
+          + length_below(network.junctions, network.links, network.junctions[to].rank)
+        <= length_below(network.junctions, network.links, network.junctions[from].rank)
+    }
+  } by {
+    links_are_counted(network.junctions, network.links, route.links, from, to)
+  }
+}
+
+proof fn links_are_counted(
+  junctions: [Junction],
+  links: [Link],
+  route: [Link],
+  from: Size,
+  to: Size,
+) {
+  require is_ranked(junctions, links),
+    is_route(links, route, from, to),
+    from < junctions.size,
+    to < junctions.size
+  claim route_length(route) + length_below(junctions, links, junctions[to].rank)
+    <= length_below(junctions, links, junctions[from].rank)
+
+  if not route.is_empty() {
+    link_is_counted(junctions, links, route[0])
+    links_are_counted(junctions, links, route[1..], route[0].to, to)
+  }
+}
+
+proof fn routes_fit(network: Network, link: Link) {
+  require network.links.has(link)
+  claim leaves_room(network.links, link.from, link.length)
+
+  link_is_counted(network.junctions, network.links, link)
+  prove every at: Size {
+    every length: Sum {
+      if has_route(network.links, at, link.from, length.value) {
+        (link.length + length.value).units <= Int.max_value()
+      }
+    }
+  } by {
+    route_is_counted(network, at, link.from, length.value)
+  }
+}
