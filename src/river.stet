@@ -109,9 +109,13 @@ pub fn Index.check_address(self, address: Address) {
 // Returns the gauges whose water reaches a point, nearest first and then by name. Each is listed
 // once, at its shortest distance. With `within`, it leaves out those that are further than that.
 pub fn Index.upstream(self, point: Address, within: Distance? = none) -> List<Found> {
+  claim terminates
   claim never panics
   claim succeeds == @network.has_address(point)
   claim if fails fault { @network.is_fault_of(point, fault) }
+
+  // Braids multiply the routes, but not the search's work.
+  claim if succeeds { search.expand.calls.size <= @network.junctions.size }
 
   // Each gauge that's listed is really that far upstream, and within the limit.
   claim if succeeds {

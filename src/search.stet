@@ -77,7 +77,9 @@ pub spec fn Stretch.distance_to(self, address: Address) -> Span { @base + addres
 pub fn stretches(network: Network, point: Address, within: Distance?) -> List<Stretch> {
   claim succeeds == network.has_address(point)
   claim if fails fault { network.is_fault_of(point, fault) }
+  claim terminates
   claim never panics
+  claim if succeeds { expand.calls.size <= network.junctions.size }
   claim if succeeds {
     every stretch in result { stretch.link < network.links.size }
   }
@@ -114,6 +116,7 @@ pub fn stretches(network: Network, point: Address, within: Distance?) -> List<St
   link = network.links[start]
   proof routes_fit(network, link)
   best = distances(network, link.from, link.length - point.offset, within)
+  proof pigeonhole_in_range(best.keys(), at => at, 0, network.junctions.size)
   proof has_no_way_back(network, link)
   inflows = inflows_of(network, best)
   [Stretch { link: start, low: point.offset, base: 0 }] + inflows
@@ -175,7 +178,11 @@ fn distances(
 ) -> Map<Size, Distance> {
   proved require start < network.junctions.size
   proved require leaves_room(network.links, start, base)
+  claim terminates
   claim never panics
+
+  // However many routes there are, the work is one expansion for each junction within the limit.
+  claim expand.calls.size <= result.size
   claim are_real(network, result, start, base, within)
   claim are_shortest(network.links, result, start, base, within)
 
@@ -188,6 +195,7 @@ fn distances(
   best[start] = base
   pending.push(Pending { junction: start, distance: base }, is_nearer)
   proof has_this_route(network.links, Route { links: [] }, start, start)
+  spec var expanded = List<Size>()
   while pending.pop(is_nearer) is some(next) {
     invariant are_real(network, best, start, base, within)
     invariant best.get(start) is some(known) and known <= base
@@ -198,36 +206,84 @@ fn distances(
       }
     }
 
+    invariant is_heap(pending.items(), is_nearer)
+    invariant is_queue(pending.items(), best)
+    invariant are_final(expanded, pending.items(), best)
+    invariant expanded.all_distinct(at => at)
+    invariant expanded.size <= network.junctions.size
+    invariant expand.calls.size == expanded.size
+    decreases (network.junctions.size - expanded.size, pending.size)
+
     // A shorter way has replaced this one.
     if best.get(next.junction) != next.distance { continue }
 
-    for done, inflow in network.junctions[next.junction].inflows {
-      invariant are_real(network, best, start, base, within)
-      invariant best.get(start) is some(known) and known <= base
-      invariant best.get(next.junction) == next.distance
-      invariant every n in network.junctions[next.junction].inflows[..done] {
-        is_settled(network.links[n], next.distance, best, within)
-      }
-
-      invariant every link in network.links {
-        if link.to != next.junction and best.get(link.to) is some(distance) {
-          is_settled(link, distance, best, within)
-            or pending.items().has(Pending { junction: link.to, distance })
-        }
-      }
-
-      link = network.links[inflow]
-      proof has_longer_route(network.links, link, start, next.distance - base)
-      distance = next.distance + link.length
-      if not is_within(distance, within) { continue }
-      if best.get(link.from) is some(known) and known <= distance { continue }
-      best[link.from] = distance
-      pending.push(Pending { junction: link.from, distance }, is_nearer)
-    }
+    prove not expanded.has(next.junction)
+    prove is_queue(pending.items(), best)
+    prove not pending.items().has(next)
+    prove every item in pending.items() { next.distance <= item.distance }
+    spec expanded = expanded + [next.junction]
+    prove are_final(expanded, pending.items(), best)
+    prove every at in expanded { best.get(at) is some(known) and known <= next.distance }
+    proof inflows_are_real(network, next, start, base)
+    expand(network, next, within, edit best, edit pending)
+    proof pigeonhole_in_range(expanded, at => at, 0, network.junctions.size)
   }
 
+  proof pigeonhole(expanded, at => at, best.keys())
   proof settled_is_shortest(network.links, best, start, base, within)
   best
+}
+
+// Goes up each link that ends at `next`, and queues the junctions that it finds a shorter way to.
+fn expand(
+  network: Network,
+  next: Pending,
+  within: Distance?,
+  edit best: Map<Size, Distance>,
+  edit pending: Heap<Pending>,
+) {
+  proved require next.junction < network.junctions.size
+  proved require is_heap(pending.items(), is_nearer), is_queue(pending.items(), best)
+  proved require every link in network.links {
+    if link.to == next.junction { (next.distance + link.length).units <= Int.max_value() }
+  }
+
+  claim terminates
+  claim never panics
+  claim is_heap(pending.items(), is_nearer), is_queue(pending.items(), best)
+  claim every link in network.links {
+    if link.to == next.junction { is_settled(link, next.distance, best, within) }
+  }
+
+  claim every at, distance in old best { best.get(at) is some(known) and known <= distance }
+  claim every item in (old pending).items() { pending.items().has(item) }
+  claim every item in pending.items() {
+    (old pending).items().has(item)
+      or (item.distance > next.distance
+        and not ((old best).get(item.junction) is some(known) and known <= item.distance))
+  }
+
+  claim every at, distance in best {
+    (old best).get(at) == distance
+      or (pending.items().has(Pending { junction: at, distance })
+        and not is_beyond(distance, within)
+        and any link in network.links {
+          link.from == at and link.to == next.junction and distance == next.distance + link.length
+        })
+  }
+
+  for done, inflow in network.junctions[next.junction].inflows {
+    invariant every n in network.junctions[next.junction].inflows[..done] {
+      is_settled(network.links[n], next.distance, best, within)
+    }
+
+    link = network.links[inflow]
+    distance = next.distance + link.length
+    if not is_within(distance, within) { continue }
+    if best.get(link.from) is some(known) and known <= distance { continue }
+    best[link.from] = distance
+    pending.push(Pending { junction: link.from, distance }, is_nearer)
+  }
 }
 
 // Whether `base` and the length of any route to `start` add up to a Distance.

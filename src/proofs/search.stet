@@ -210,3 +210,32 @@ proof fn routes_fit(network: Network, link: Link) {
     route_is_counted(network, at, link.from, length.value)
   }
 }
+
+// Whether nothing is queued twice, or as nearer than the best that's known of it.
+spec fn is_queue(items: [Pending], best: Map<Size, Distance>) -> Bool {
+  every item in items {
+    items.count_of(item) == 1 and best.get(item.junction) is some(known) and known <= item.distance
+  }
+}
+
+// Whether these junctions are no further than anything queued, and are only queued by longer ways.
+spec fn are_final(expanded: [Size], items: [Pending], best: Map<Size, Distance>) -> Bool {
+  every at in expanded {
+    best.get(at) is some(known) and every item in items {
+      known <= item.distance and (item.junction != at or known < item.distance)
+    }
+  }
+}
+
+proof fn inflows_are_real(network: Network, next: Pending, start: Size, base: Distance) {
+  require has_route(network.links, next.junction, start, next.distance - base)
+  claim every link in network.links {
+    if link.to == next.junction {
+      has_route(network.links, link.from, start, next.distance + link.length - base)
+    }
+  } by {
+    if link.to == next.junction {
+      has_longer_route(network.links, link, start, next.distance - base)
+    }
+  }
+}
