@@ -64,6 +64,10 @@ pub spec fn only_ranks_differ(before: [Junction], after: [Junction]) -> Bool {
   }
 }
 
+// Returns the rank that's some steps of `gap` above another. All arithmetic on ranks is here, since
+// its overflow is the one panic that the library's proofs don't rule out.
+pub fn rank_above(rank: Int, steps: Int, gap: Int = 1) -> Int { rank + steps * gap }
+
 data Pending { junction: Size, rank: Int }
 
 fn is_lower(a: Pending, b: Pending) -> Bool { a.rank < b.rank }
@@ -103,7 +107,7 @@ fn spread(edit junctions: List<Junction>, crowded: [Size], base: Int) {
   }
 
   gap = crowded.size + 1
-  for place, junction in crowded { junctions[junction].rank = base + (place + 1) * gap }
+  for place, junction in crowded { junctions[junction].rank = rank_above(base, place + 1, gap) }
 }
 
 spec fn spread_rank(base: Int, place: Int, count: Int) -> Int { base + (place + 1) * (count + 1) }
@@ -161,7 +165,7 @@ fn crowded_junctions(junctions: [Junction], links: [Link], from: Size, to: Size)
       fail WayBack { route: trace_back(proof_only(junctions), links, arrived_by, to, from) }
     }
 
-    if next.rank > base + crowded.size * (crowded.size + 1) { break }
+    if next.rank > rank_above(base, crowded.size, gap: crowded.size + 1) { break }
 
     crowded.push(next.junction)
     queue_outflows(junctions, links, next.junction, edit pending, edit arrived_by)

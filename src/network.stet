@@ -1,5 +1,5 @@
 // A network of named reaches, in which water never flows in a circle.
-import ./flow { Junction, Link, is_ranked, is_route, is_wired }
+import ./flow { Junction, Link, is_ranked, is_route, is_wired, rank_above }
 import ./terms { Address, BadAddress, Distance, Name, Reach, ReachRefusal }
 
 pub type Network {
@@ -114,8 +114,8 @@ pub fn Network.add(edit self, reach: Reach) {
 
       (from, to)
     }
-    (some(from), none) => (from, @add_junction(reach.to, @junctions[from].rank + 1))
-    (none, some(to)) => (@add_junction(reach.from, @junctions[to].rank - 1), to)
+    (some(from), none) => (from, @add_junction(reach.to, rank_above(@junctions[from].rank, 1)))
+    (none, some(to)) => (@add_junction(reach.from, rank_above(@junctions[to].rank, -1)), to)
     (none, none) => (@add_junction(reach.from, 0), @add_junction(reach.to, 1))
   }
 

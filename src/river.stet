@@ -1,5 +1,6 @@
 // An index of the gauges along a river network. This is the module that the library's users import.
 import sorted { SortedMap }
+import ./flow
 import ./network { Network }
 import ./search { Stretch, flows, is_beyond, is_within }
 import ./terms
@@ -30,7 +31,7 @@ pub type Index {
   claim every n, gauge in @gauges { @gauge_numbers.get(gauge.name) == n }
   // Each gauge is placed at its address, and nothing else is placed.
   claim @placements.size == @network.links.size
-  claim every placed in @placements { placed.is_valid() }
+  claim every placed in @placements { placed.is_valid() and placed.size <= @gauge_numbers.size }
   claim every n, gauge in @gauges {
     @network.link_numbers.get(gauge.address.reach) is some(link)
       and gauge.address.offset <= @network.links[link].length
@@ -54,6 +55,7 @@ pub fn Index.new() -> Index {
 // refusal changes nothing.
 pub fn Index.add_reach(edit self, reach: Reach) {
   claim terminates
+  claim never panics except [flow.rank_above]
   claim succeeds == (old @network).can_add(reach)
   claim if fails refusal { (old @network).has_grounds(reach, refusal) }
   claim if fails { identical(self, old self) }
@@ -67,6 +69,8 @@ pub fn Index.add_reach(edit self, reach: Reach) {
 
 // Adds a gauge on a reach that's already there. A refusal changes nothing.
 pub fn Index.add_gauge(edit self, gauge: Gauge) {
+  claim terminates
+  claim never panics
   claim succeeds
     == (@network.has_address(gauge.address)
       and not (old @gauges).any(other => other.name == gauge.name))
@@ -86,11 +90,19 @@ pub fn Index.add_gauge(edit self, gauge: Gauge) {
   number = @gauges.size
   @gauges.push(gauge)
   @gauge_numbers[gauge.name] = number
-  _ = @placements[link].put((gauge.address.offset, number), ())
+  place(edit @placements[link], gauge.address.offset, number)
+}
+
+fn place(edit placed: Placements, offset: Distance, number: Size) {
+  require placed.size < 1 << 48  // A SortedMap panics at this size.
+  claim never panics
+
+  _ = placed.put((offset, number), ())
 }
 
 // Returns the address of the gauge that has this name.
 pub fn Index.locate(self, name: Str) -> Address? {
+  claim terminates
   claim never panics
   claim result == @gauges.first_where(gauge => gauge.name == name)?.address
 
@@ -99,6 +111,7 @@ pub fn Index.locate(self, name: Str) -> Address? {
 
 // Fails as `upstream` would if the address isn't on the network.
 pub fn Index.check_address(self, address: Address) {
+  claim terminates
   claim never panics
   claim succeeds == @network.has_address(address)
   claim if fails fault { @network.is_fault_of(address, fault) }
