@@ -1,4 +1,5 @@
 import random
+import ./helpers { expect_circle }
 
 fn reach(name: Name, from: Name, to: Name) -> Reach { Reach { name, from, to, length: 1 } }
 
@@ -60,18 +61,6 @@ fn flows(reaches: [Reach], from: Name, to: Name) -> Bool {
   }
 
   wet.has(to)
-}
-
-fn expect_circle(reaches: [Reach], refused: Reach, names: [Name]) {
-  expect names[0] == refused.name and Set.of(names).size == names.size
-  var at = refused.to
-  for name in names[1..] {
-    next = reaches.first_where(r => r.name == name) else panic("{name} isn't a reach")
-    expect next.from == at
-    at = next.to
-  }
-
-  expect at == refused.from
 }
 
 test "a reach is refused exactly when it would close a circle" (seed: u64, size: u8) {

@@ -1,4 +1,5 @@
 import random
+import ./helpers { expect_circle }
 
 fn at(reach: Name, offset: Distance) -> Address { Address { reach, offset } }
 
@@ -156,5 +157,115 @@ test "queries agree with the model as the network grows" (seed: u64) {
     limit = Distance(rng.below(12))
     expect index.upstream(point) == model(reaches, gauges, point, none)
     expect index.upstream(point, limit) == model(reaches, gauges, point, limit)
+    expect swept_model(reaches, gauges, point) == model(reaches, gauges, point, none)
   }
+}
+
+// Trying every route is too slow for a basin, so this model sweeps all the reaches until no
+// junction's distance to `mouth` gets shorter.
+fn sweep(reaches: [Reach], mouth: Name) -> Map<Name, Distance> {
+  var known = Map<Name, Distance>(), has_changed = true
+  known[mouth] = 0
+  while has_changed {
+    has_changed = false
+    for reach in reaches {
+      below = known.get(reach.to) else continue
+      distance = below + reach.length
+      if known.get(reach.from) is some(shortest) and shortest <= distance { continue }
+      known[reach.from] = distance
+      has_changed = true
+    }
+  }
+
+  known
+}
+
+fn swept_model(reaches: [Reach], gauges: [Gauge], point: Address) -> List<Found> {
+  by_name = Map.of(reaches, reach => (reach.name, reach))
+  here = by_name[point.reach]
+  known = sweep(reaches, here.from)
+  gauges
+    .filter_map(gauge => {
+      address = gauge.address
+      distance = if address.reach == point.reach {
+        address.offset - point.offset
+      } else {
+        address.offset + try known.get(by_name[address.reach].to) + here.length - point.offset
+      }
+
+      Found { gauge, distance: try Distance.of(distance) }
+    })
+    .sorted_by(found => found.gauge.name[..])
+    .sorted_by(found => found.distance)
+}
+
+// Each junction drains by up to `max_outflows` reaches, into the `span` junctions just below it.
+table Shape       | max_outflows: Int | span: Int {
+  tributaries     | 1                 | 40
+  crossing_braids | 3                 | 4
+  marsh           | 3                 | 40
+}
+
+// Returns the reaches between 300 junctions, from the mouth at j0 up.
+fn basin(edit rng: random.Rng, shape: Shape) -> List<Reach> {
+  var reaches = List<Reach>()
+  for from in 1..300 {
+    for _ in 0..=rng.below(shape.max_outflows) {
+      to = from - 1 - rng.below(min(from, shape.span))
+      length = Length(1 + rng.below(9))
+      reaches.push(Reach { name: "r{reaches.size}", from: "j{from}", to: "j{to}", length })
+    }
+  }
+
+  reaches
+}
+
+fn shuffled_index(edit rng: random.Rng, reaches: [Reach], gauges: [Gauge]) -> Index {
+  var index = Index.new(), rows = copy reaches
+  rng.shuffle(edit rows)
+  for reach in rows { index.add_reach(reach) }
+  for gauge in gauges { index.add_gauge(gauge) }
+  index
+}
+
+fn any_gauges(edit rng: random.Rng, reaches: [Reach]) -> List<Gauge> {
+  List.filled_by(300, n => Gauge { name: "g{n}", address: any_address(edit rng, reaches) })
+}
+
+test "queries agree with the model on basins of hundreds of reaches" (seed: u64, shape: Shape) {
+  var rng = random.new(seed)
+  reaches = basin(edit rng, shape)
+  gauges = any_gauges(edit rng, reaches)
+  index = shuffled_index(edit rng, reaches, gauges)
+
+  // Points near the mouth have most of the basin above them.
+  for choices in [1, 10, 100, reaches.size] {
+    point = any_address(edit rng, reaches[..choices])
+    all = swept_model(reaches, gauges, point)
+    expect index.upstream(point) == all
+
+    limit = rng.choice(all)?.distance else 0
+    expect index.upstream(point, limit) == all.filter(found => found.distance <= limit)
+  }
+}
+
+test "a canal across a basin is refused exactly when it would close a circle" (
+  seed: u64,
+  shape: Shape,
+) {
+  var rng = random.new(seed), reaches = basin(edit rng, shape)
+  gauges = any_gauges(edit rng, reaches)
+  var index = shuffled_index(edit rng, reaches, gauges)
+  for n in 0..10 {
+    canal = Reach { name: "c{n}", from: "j{rng.below(300)}", to: "j{rng.below(300)}", length: 1 }
+    index.add_reach(canal) catch :circle(names) {
+      expect_circle(reaches, canal, names)
+      continue
+    }
+
+    expect not sweep(reaches, canal.from).has(canal.to)
+    reaches.push(canal)
+  }
+
+  expect index.upstream(at("r0", 0)) == swept_model(reaches, gauges, at("r0", 0))
 }

@@ -1,0 +1,15 @@
+// Checks that the tests of several modules share.
+import ./terms { Name, Reach }
+
+// Expects `names` to be the refused reach and then others that lead back to it, none of them twice.
+pub fn expect_circle(reaches: [Reach], refused: Reach, names: [Name]) {
+  expect names[0] == refused.name and Set.of(names).size == names.size
+  var at = refused.to
+  for name in names[1..] {
+    next = reaches.first_where(r => r.name == name) else panic("{name} isn't a reach")
+    expect next.from == at
+    at = next.to
+  }
+
+  expect at == refused.from
+}
