@@ -78,6 +78,23 @@ test "a circle or a point that's off the network exits with 1" with scenarios {
   })
 }
 
+test "a bad gauge is reported in its own file, and no answer is printed" with scenarios {
+  with_tool(() => {
+    scenarios.write_file("gauges.csv", "{gauges}\nweir,mouth,1\nlost,nile,0\n")
+    scenarios.write_file("q.csv", "query,reach,offset,within\na,mouth,0,\n")
+    expect run_command("{both_files} {each("upstream mouth 0", "batch q.csv")}")
+      == refused("gauges.csv: line 5: there's already a gauge named weir")
+  })
+}
+
+test "a file that isn't UTF-8 exits with 2" with scenarios {
+  with_tool(() => {
+    scenarios.write_file("gauges.csv", concat([gauges, "\nm", [0xfc], "hle,long,1\n"]))
+    expect run_command("{both_files} upstream mouth 0")
+      == CommandResult { exit_code: 2, stderr: "river: gauges.csv: it isn't UTF-8 text\n" }
+  })
+}
+
 test "a missing file or a bad argument exits with 2" with scenarios {
   with_tool(() => {
     expect run_command("--reaches x --gauges gauges.csv upstream mouth 0")

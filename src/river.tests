@@ -92,6 +92,30 @@ test "a gauge at a junction belongs to its own reach, and ties go by name" {
   expect listed(index, at("east", 0)) == "e=0"
 }
 
+test "names are compared exactly, and reaches, junctions and gauges each have their own" {
+  index = index_of(
+    [("a", "a", "b", 1), ("A", "B", "a", 2), ("b", "b", "A", 4)],
+    [("a", "a", 1), ("A", "A", 2)],
+  )
+  expect listed(index, at("b", 0)) == "a=5 A=7"
+  expect index.locate("a") == at("a", 1) and index.locate("a ") is none
+}
+
+test "separate rivers, and the mouths of a delta, see only their own water" {
+  index = index_of(
+    [
+      ("trunk", "a", "b", 1),
+      ("north", "b", "c", 2),
+      ("south", "b", "d", 3),
+      ("creek", "x", "y", 1),
+    ],
+    [("t", "trunk", 1), ("n", "north", 2), ("s", "south", 3), ("c", "creek", 1)],
+  )
+  expect listed(index, at("north", 0)) == "n=2 t=3"
+  expect listed(index, at("south", 0)) == "s=3 t=4"
+  expect listed(index, at("creek", 0)) == "c=1"
+}
+
 test "a query has to be on the network" {
   expect braid().upstream(at("nile", 0)) fails :unknown_reach("nile")
   expect braid().upstream(at("mouth", 5.1)) fails :past_end(at("mouth", 5.1), 5)

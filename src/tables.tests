@@ -35,6 +35,18 @@ test "a table needs its header, even if it has no rows" {
   }
 }
 
+test "a header that's malformed, or has a column twice, is refused" {
+  expect loaded("\"reach,from,to,length\n", "") fails BadTable {
+    line: 1,
+    message: "a quote isn't closed",
+  }
+
+  expect loaded("reach,from,to,length,length\nr,a,b,1,5\n", "") fails BadTable {
+    line: 1,
+    message: "two columns have the same name",
+  }
+}
+
 test "a refusal gives its line" {
   expect complaint("r,a,b,1\ns,b,c,1\nt,c,a,1\n")
     == "line 4: water would flow in a circle through t -> r -> s"
