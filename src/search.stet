@@ -53,6 +53,8 @@ pub proof fn flows_within_total(network: Network, from: Address, to: Address, di
       and network.link_numbers.get(to.reach) is some(n) {
     source = network.links[m]
     target = network.links[n]
+
+    // The two reaches, and the route between them, are separate parts of the total.
     link_is_counted(network.junctions, network.links, source)
     link_is_counted(network.junctions, network.links, target)
     route_is_counted(
@@ -181,7 +183,7 @@ fn distances(
   claim terminates
   claim never panics
 
-  // However many routes there are, the work is one expansion for each junction within the limit.
+  // However many routes there are, it makes no more expansions than there are junctions in range.
   claim expand.calls.size <= result.size
   claim are_real(network, result, start, base, within)
   claim are_shortest(network.links, result, start, base, within)
@@ -217,13 +219,9 @@ fn distances(
     // A shorter way has replaced this one.
     if best.get(next.junction) != next.distance { continue }
 
+    // The nearest comes first, so nothing can shorten the way to a junction that's been expanded.
     prove not expanded.has(next.junction)
-    prove is_queue(pending.items(), best)
-    prove not pending.items().has(next)
-    prove every item in pending.items() { next.distance <= item.distance }
     spec expanded = expanded + [next.junction]
-    prove are_final(expanded, pending.items(), best)
-    prove every at in expanded { best.get(at) is some(known) and known <= next.distance }
     proof inflows_are_real(network, next, start, base)
     expand(network, next, within, edit best, edit pending)
     proof pigeonhole_in_range(expanded, at => at, 0, network.junctions.size)

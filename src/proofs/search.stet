@@ -190,6 +190,7 @@ proof fn links_are_counted(
     <= length_below(junctions, links, junctions[from].rank)
 
   if not route.is_empty() {
+    // The first link counts below `from`, and not below the rest of the route's start.
     link_is_counted(junctions, links, route[0])
     links_are_counted(junctions, links, route[1..], route[0].to, to)
   }
@@ -199,7 +200,6 @@ proof fn routes_fit(network: Network, link: Link) {
   require network.links.has(link)
   claim leaves_room(network.links, link.from, link.length)
 
-  link_is_counted(network.junctions, network.links, link)
   prove every at: Size {
     every length: Sum {
       if has_route(network.links, at, link.from, length.value) {
