@@ -16,6 +16,8 @@
    and the refusal names that circle's reaches.
 5. A refused addition leaves the index as it was.
 6. A long chain of braids doesn't make a query crawl.
+7. A reach, a gauge or a query is refused only for a reason that's true of it.
+8. Every call ends, and no distance overflows.
 
 ## Other rules
 - Reaches, junctions and gauges each have their own names, which are compared exactly, including

@@ -68,22 +68,43 @@ length of 0 is outside its type and panics, so pass outside data through `Name.o
 A query runs Dijkstra's algorithm up from the point, so its time goes by the reaches and gauges
 within its limit, and not by the number of routes. Junctions carry ranks that rise downstream, so
 adding a reach rarely searches far for a circle, though one addition may visit all that's below it.
-Loading 3 million reaches and a million gauges, and listing them all, took 3 to 9 seconds and 1.4 GB.
+Loading 3 million reaches and a million gauges, and listing them all, took 3 to 9 seconds and 1.4 GB
+for a chain of braids. The slowest shape to load that's known is a long channel that keeps spilling
+into a shorter one, with the crossings added last: 200,000 reaches took 1 second, and 3.2 million 67.
 
 ## What's proved
 
-These hold for every call of the library that returns or is refused:
+These hold for the library's calls, as long as memory doesn't run out:
 - A query lists exactly the gauges whose water reaches the point within the limit. Each is listed
-  once, at its shortest distance, nearest first and then by name. A query is refused only if its
-  point is off the network.
+  once, at its shortest distance, nearest first and then by name. A query is refused exactly when
+  its point is off the network.
 - No listed gauge is below the point, on its reach or any other.
 - The network never has a circle. A reach is refused as a circle only if it would close one, and the
   refusal names reaches that form it, in order.
-- An accepted reach or gauge is stored as given. A refusal leaves the index exactly as it was.
+- A reach is accepted exactly when its name is new, it closes no circle, and all the lengths still
+  add up to a Distance. A gauge is accepted exactly when its name is new and its address is on the
+  network. The reason that any refusal gives is true.
+- An accepted reach or gauge is stored as given, and `locate` returns the gauge's address. A refusal
+  leaves the index exactly as it was.
+- Every addition, lookup and query ends, and none panics, apart from the overflow of a rank (below).
+  No distance along the water is more than the total length, so a query's sums can't overflow.
+- However many routes the braids make, a query's search goes up from a junction no more times in all
+  than there are junctions within its limit. That counts steps of the search, and not time.
+
+The proofs take the claims of Stet's own libraries as given, and stop at src/river.stet: the command
+isn't proved.
+
+## What's checked at run time
+
+- That a name, a distance or a length is in its type.
+- That a junction's rank fits in 64 bits. If it didn't, `add_reach` would panic. An addition that
+  moves n junctions raises the highest rank by at most about n², and no test comes near the limit.
 
 ## What's only tested
 
-- That calls finish, and quickly. test/large.sh loads and queries a chain of 100,000 braids, with
-  its rows in three orders.
-- That calls don't panic. Indexes and sums are checked at run time.
+- Speed, of loading and of queries. test/large.sh runs a chain of 100,000 braids. test/basins.sh
+  runs basins of 100,000 reaches and more, with tributaries, crossing braids and meanders, and
+  compares the answers with its own. Both load the rows in three orders.
+- That the claims describe a real river. Queries and refused circles are compared with plain models,
+  on random networks of up to about 600 reaches.
 - Reading and writing CSV, the messages and the exit codes.
