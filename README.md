@@ -89,7 +89,7 @@ These hold for the library's calls, as long as memory doesn't run out:
 - Every addition, lookup and query ends, and none panics, apart from the overflow of a rank (below).
   No distance along the water is more than the total length, so a query's sums can't overflow.
 - However many routes the braids make, a query's search goes up from a junction no more times in all
-  than there are junctions within its limit. That counts steps of the search, and not time.
+  than the network has junctions. That counts steps of the search, and not time.
 
 The proofs take the claims of Stet's own libraries as given, and stop at src/river.stet: the command
 isn't proved.
@@ -102,9 +102,10 @@ isn't proved.
 
 ## What's only tested
 
-- Speed, of loading and of queries. test/large.sh runs a chain of 100,000 braids. test/basins.sh
-  runs basins of 100,000 reaches and more, with tributaries, crossing braids and meanders, and
-  compares the answers with its own. Both load the rows in three orders.
+- Speed, of loading and of queries, and that a query with a limit pays only for what's within it.
+  test/large.sh runs a chain of 100,000 braids. test/basins.sh runs basins of 100,000 reaches and
+  more, with tributaries, crossing braids and meanders, and compares the answers with its own. Both
+  load the rows in three orders.
 - That the claims describe a real river. Queries and refused circles are compared with plain models,
   on random networks of up to about 600 reaches.
 - Reading and writing CSV, the messages and the exit codes.
