@@ -107,3 +107,13 @@ awk -v k=$k 'BEGIN {
 printf 'gauge,reach,offset\ntop,head,0\n' > gauges.csv
 river upstream short$((k - 1)) 0 > out
 printf 'gauge,reach,offset,distance\ntop,head,0,%d\n' $k | cmp - out
+
+# A river that's listed from its mouth up, and has a channel to the sea at every junction.
+echo delta
+awk -v n=$n 'BEGIN {
+  print "reach,from,to,length"
+  for (i = 1; i <= n; i++) print "spill" i ",j" i ",sea,1\nmain" i ",j" i ",j" (i - 1) ",1"
+}' > reaches.csv
+printf 'gauge,reach,offset\ntop,main%d,1\n' $n > gauges.csv
+river upstream main1 0 > out
+printf 'gauge,reach,offset,distance\ntop,main%d,1,%d\n' $n $n | cmp - out
