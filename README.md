@@ -67,10 +67,10 @@ length of 0 is outside its type and panics, so pass outside data through `Name.o
 
 A query runs Dijkstra's algorithm up from the point, so its time goes by the reaches and gauges
 within its limit, and not by the number of routes. Junctions carry ranks that rise downstream, so
-adding a reach rarely searches far for a circle, though one addition may visit all that's below it.
-Loading 3 million reaches and a million gauges, and listing them all, took 3 to 9 seconds and 1.4 GB
-for a chain of braids. The slowest shape to load that's known is a long channel that keeps spilling
-into a shorter one, with the crossings added last: 200,000 reaches took 1 second, and 3.2 million 67.
+most reaches are added with no search for a circle. The others are searched from both ends at once,
+which rarely goes far, though one addition may visit the whole network. For a chain of braids,
+loading 3 million reaches and a million gauges, and listing them all, took 1.4 GB and about 5
+seconds, or 18 with the rows shuffled.
 
 ## What's proved
 
@@ -98,14 +98,14 @@ isn't proved.
 
 - That a name, a distance or a length is in its type.
 - That a junction's rank fits in 64 bits. If it didn't, `add_reach` would panic. An addition that
-  moves n junctions raises the highest rank by at most about n², and no test comes near the limit.
+  moves n junctions widens the range of ranks by at most about n², and no test comes near the limit.
 
 ## What's only tested
 
 - Speed, of loading and of queries, and that a query with a limit pays only for what's within it.
   test/large.sh runs a chain of 100,000 braids. test/basins.sh runs basins of 100,000 reaches and
   more, with tributaries, crossing braids and meanders, and compares the answers with its own. Both
-  load the rows in three orders.
+  load the rows in three orders. test/orders.sh loads seven kinds of side channel in nine orders.
 - That the claims describe a real river. Queries and refused circles are compared with plain models,
   on random networks of up to about 600 reaches.
 - Reading and writing CSV, the messages and the exit codes.

@@ -1,5 +1,6 @@
 // A network of named reaches, in which water never flows in a circle.
 import ./flow { Junction, Link, is_ranked, is_route, is_wired, rank_above }
+import ./ranking
 import ./terms { Address, BadAddress, Distance, Name, Reach, ReachRefusal }
 
 pub type Network {
@@ -102,7 +103,7 @@ pub fn Network.add(edit self, reach: Reach) {
   // A new junction can't be on a circle, and gets whatever rank suits the reach.
   (from, to) = match (@junction_numbers.get(reach.from), @junction_numbers.get(reach.to)) {
     (some(from), some(to)) => {
-      flow.make_room(edit @junctions, @links, from, to) catch way_back {
+      ranking.make_room(edit @junctions, @links, from, to) catch way_back {
         fail ReachRefusal.circle([reach.name] + way_back.route.map(link => link.name))
       }
 

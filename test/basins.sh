@@ -93,8 +93,7 @@ for shape in tributaries crossing_braids meanders; do
     END { exit at != "sea" }' reaches.csv circle
 done
 
-# The slowest shape to load that's known: a channel that spills again and again into a shorter one
-# beside it, with the crossings listed last. The time grows as about the 1.5th power of the size.
+# A channel that spills again and again into a shorter one beside it, with the crossings listed last.
 echo ladder
 k=$((n / 2))
 awk -v k=$k 'BEGIN {
