@@ -68,6 +68,15 @@ test "a bad cell gives its line and column" {
   expect complaint("r,a,b,1\n", "g,r,-1\n") == "line 2: offset can't be negative"
 }
 
+test "a distance can have an exponent, as when R writes 100000" {
+  index = loaded("reach,from,to,length\nr,a,b,1e+05\n", "gauge,reach,offset\ng,r,1e+05\n")
+  expect index.locate("g") == Address { reach: "r", offset: 100_000 }
+}
+
+test "a distance that's too large is told the largest" {
+  expect complaint("r,a,b,9223372036855\n").contains("9223372036854.775807")
+}
+
 test "a damaged table is loaded or refused, and never panics" (position: u16, new_byte: u8?) {
   var bytes = copy "r,a,b,1.5\n\"s\",b,c,2\nt,a,c,3\n".bytes
   at = Int(position) % bytes.size
