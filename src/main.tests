@@ -106,6 +106,22 @@ test "a missing file or a bad argument exits with 2" with scenarios {
   })
 }
 
+test "an argument's number is read as a file's is" with scenarios {
+  with_tool(() => {
+    expect run_command("{both_files} upstream mouth 0.1e+01 --within 15e-1")
+      == CommandResult { stdout: "gauge,reach,offset,distance\nbridge,mouth,2.5,1.5\n" }
+    for number in ["1e18", "1e-7"] {
+      for query in ["mouth {number}", "mouth 0 --within {number}"] {
+        result = run_command("{both_files} upstream {query}")
+        expect result.exit_code == 2
+        expect result.stderr.contains(
+          "from 0 to 9223372036854.775807, with at most 6 decimal places"
+        )
+      }
+    }
+  })
+}
+
 test "a reader that goes away ends the tool with 141" with scenarios {
   with_tool(() => {
     process = start_command("{both_files} upstream mouth 0")

@@ -77,6 +77,46 @@ test "a distance that's too large is told the largest" {
   expect complaint("r,a,b,9223372036855\n").contains("9223372036854.775807")
 }
 
+const bad_number = "must be a number from 0 to 9223372036854.775807, with at most 6 decimal places"
+
+// Some ways to write `digits` times a power of ten.
+fn spellings(digits: Int, power: Int) -> List<Text> {
+  padded = digits.zero_pad(max(1 - power, 0)) + "0".repeat(max(power, 0))
+  point = padded.size + min(power, 0)
+  plain = "{padded[..point]}.{padded[point..]}"
+  signed = "{if power < 0 { "-" } else { "+" }}{power.abs().zero_pad(2)}"
+  [plain.trim_suffix("."), "+{plain}00", "{digits}e{power}", "{digits}.0E{signed}"]
+}
+
+test "each column takes a distance however it's written, or says what's wrong with it" (
+  drawn: u16,
+  scale: u8,
+) {
+  digits = 1 + Int(drawn)
+  power = Int(scale) % 24 - 9
+  var billionths = i128(digits)
+  for _ in -9..power { billionths *= 10 }
+  units = if billionths % 1000 == 0 { Int.of(billionths / 1000) } else { none }
+
+  longest = "r,a,b,9223372036854.775807\n"
+  index = loaded("reach,from,to,length\n{longest}", "gauge,reach,offset\n")
+  for text in spellings(digits, power) {
+    queries = "query,reach,offset,within\nq,r,0,{text}\nq,r,{text},\n"
+    if units is some(exact) {
+      distance = Distance(river.Span.units(exact))
+      short = loaded("reach,from,to,length\nr,a,b,{text}\n", "gauge,reach,offset\ng,r,{text}\n")
+      expect short.locate("g")?.offset == distance
+      expect short.check_address(Address { reach: "r", offset: distance + 0.000001 }) fails _
+      expect read_queries(index, queries).map(query => (query.point.offset, query.within))
+        == [(0, distance), (distance, none)]
+    } else {
+      expect complaint("r,a,b,{text}\n") == "line 2: length {bad_number}"
+      expect complaint(longest, "g,r,{text}\n") == "line 2: offset {bad_number}"
+      expect read_queries(index, queries) fails BadTable { line: 2, message: "within {bad_number}" }
+    }
+  }
+}
+
 test "a damaged table is loaded or refused, and never panics" (position: u16, new_byte: u8?) {
   var bytes = copy "r,a,b,1.5\n\"s\",b,c,2\nt,a,c,3\n".bytes
   at = Int(position) % bytes.size
