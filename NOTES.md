@@ -30,5 +30,6 @@
 - Each CSV file is UTF-8 and needs its header. Columns can be in any order, others are ignored, and
   spaces around a cell are dropped. A header that has a column twice is refused, and a file that
   isn't UTF-8 counts as one that can't be read.
+- A number in a file or an argument can have an exponent, as in 1e+05.
 - The command stops at the first bad row, gives its file and line, and prints no answers.
 - A batch answers its queries in the file's order, and one that finds nothing prints no row.

@@ -3,6 +3,7 @@ import cli
 import csv
 import io
 import system
+import ./numbers { GivenDistance }
 import ./river { Address, Distance, Index, Name }
 import ./tables
 
@@ -18,12 +19,15 @@ Options is cli.Cli {
 }
 
 type Command =
-  | upstream(reach: Name, offset: Distance, Limit)  // list the gauges above a point, nearest first
+  // list the gauges above a point, nearest first
+  | upstream(reach: Name, offset: GivenDistance, Limit)
   | batch(queries: cli.File)  // answer a CSV with the columns query, reach, offset and within
 
-data Limit is cli.Cli {
-  within: Distance?,  // leave out gauges that are further than this along the water
+data Limit {
+  within: GivenDistance?,  // leave out gauges that are further than this along the water
 }
+
+Limit is cli.Cli { within as "--within N" }
 
 // The index refused a file or a query.
 data Refused { message: Text }
@@ -69,7 +73,7 @@ fn run(options: Options) {
   index = load(options)
   match options.command {
     :upstream(reach, offset, limit) =>
-      print_upstream(index, Address { reach, offset }, limit.within)
+      print_upstream(index, Address { reach, offset: offset.value }, limit.within?.value)
     :batch(queries) => print_batch(index, queries)
   }
 }

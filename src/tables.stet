@@ -1,11 +1,12 @@
 // The command's CSV tables. On reading, columns are found by name, and any others are ignored.
 import csv
-import ./river { Address, Distance, Found, Gauge, Index, Length, Name, Reach }
+import ./numbers { GivenDistance, GivenLength }
+import ./river { Address, Distance, Found, Gauge, Index, Name, Reach }
 import ./terms { shown }
 
-data ReachRow is csv.Csv { reach: Name, from: Name, to: Name, length: Length }
-data GaugeRow is csv.Csv { gauge: Name, reach: Name, offset: Distance }
-data QueryRow is csv.Csv { query: Name, reach: Name, offset: Distance, within: Distance? }
+data ReachRow is csv.Csv { reach: Name, from: Name, to: Name, length: GivenLength }
+data GaugeRow is csv.Csv { gauge: Name, reach: Name, offset: GivenDistance }
+data QueryRow is csv.Csv { query: Name, reach: Name, offset: GivenDistance, within: GivenDistance? }
 
 pub data Query { name: Name, point: Address, within: Distance? }
 pub data BadTable { line: Int, message: Text }
@@ -17,7 +18,7 @@ pub BadTable is Shown {
 // Both of these stop at the first row that's wrong, and leave the rows above it in the index.
 pub fn add_reaches(edit index: Index, text: Str) {
   each_row<ReachRow>(text, row => {
-    index.add_reach(Reach { name: row.reach, from: row.from, to: row.to, length: row.length })
+    index.add_reach(Reach { name: row.reach, from: row.from, to: row.to, length: row.length.value })
   })
 }
 
@@ -25,7 +26,7 @@ pub fn add_gauges(edit index: Index, text: Str) {
   each_row<GaugeRow>(text, row => {
     index.add_gauge(Gauge {
       name: row.gauge,
-      address: Address { reach: row.reach, offset: row.offset },
+      address: Address { reach: row.reach, offset: row.offset.value },
     })
   })
 }
@@ -34,9 +35,9 @@ pub fn add_gauges(edit index: Index, text: Str) {
 pub fn read_queries(index: Index, text: Str) -> List<Query> {
   var queries = List<Query>()
   each_row<QueryRow>(text, row => {
-    point = Address { reach: row.reach, offset: row.offset }
+    point = Address { reach: row.reach, offset: row.offset.value }
     index.check_address(point)
-    queries.push(Query { name: row.query, point, within: row.within })
+    queries.push(Query { name: row.query, point, within: row.within?.value })
   })
 
   queries

@@ -1,3 +1,5 @@
+const bad_number = "must be a number from 0 to 9223372036854.775807, with at most 6 decimal places"
+
 fn loaded(reaches: Str, gauges: Str) -> Index {
   var index = Index.new()
   add_reaches(edit index, reaches)
@@ -62,8 +64,7 @@ test "a refusal gives its line" {
 test "a bad cell gives its line and column" {
   expect complaint("r,a,,1\n") == "line 2: to can't be blank"
   expect complaint("r,a,b,0\n") == "line 2: length has to be more than 0"
-  expect complaint("r,a,b,{each("0.0000001", "1e30", "far")}\n")
-    == "line 2: length must be a number with at most 6 decimal places"
+  expect complaint("r,a,b,{each("0.0000001", "1e30", "far")}\n") == "line 2: length {bad_number}"
   expect complaint("r,a,b\n") == "line 2: a row has a different number of cells than the header"
   expect complaint("r,a,b,1\n", "g,r,-1\n") == "line 2: offset can't be negative"
 }
@@ -76,8 +77,6 @@ test "a distance can have an exponent, as when R writes 100000" {
 test "a distance that's too large is told the largest" {
   expect complaint("r,a,b,9223372036855\n").contains("9223372036854.775807")
 }
-
-const bad_number = "must be a number from 0 to 9223372036854.775807, with at most 6 decimal places"
 
 // Some ways to write `digits` times a power of ten.
 fn spellings(digits: Int, power: Int) -> List<Text> {
