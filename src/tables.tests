@@ -49,6 +49,18 @@ test "a header that's malformed, or has a column twice, is refused" {
   }
 }
 
+test "spaces around a quoted cell are dropped" {
+  index = loaded("reach,from,to,length\nup,a,b,2\n", "reach, gauge, offset\nup, \"mill, old\", 1\n")
+  expect index.locate("mill, old") == Address { reach: "up", offset: 1 }
+}
+
+test "a space doesn't hide a column that's there twice" {
+  expect loaded("reach,from,to,length\n", "gauge,reach,offset, offset\n") fails BadTable {
+    line: 1,
+    message: "two columns have the same name",
+  }
+}
+
 test "a refusal gives its line" {
   expect complaint("r,a,b,1\ns,b,c,1\nt,c,a,1\n")
     == "line 4: water would flow in a circle through t -> r -> s"
