@@ -1,3 +1,5 @@
+import random
+
 const bad_number = "must be a number from 0 to 9223372036854.775807, with at most 6 decimal places"
 
 fn loaded(reaches: Str, gauges: Str) -> Index {
@@ -59,6 +61,36 @@ test "a space doesn't hide a column that's there twice" {
     line: 1,
     message: "two columns have the same name",
   }
+}
+
+// Returns the gauges that a table puts on one reach, or the complaint about it.
+fn outcome(gauges: Str) -> Text {
+  index = loaded("reach,from,to,length\nr,a,b,5\n", gauges) catch e { return "{e}" }
+  "{index.upstream(Address { reach: "r", offset: 0 })}"
+}
+
+test "spaces around cells never change what's loaded, or why it's refused" (seed: u64) {
+  var rng = random.new(seed)
+  extra = ["note", "note", "note", "", "offset"][rng.below(5)]
+  var rows: List<List<Text>> = [["gauge", "reach", "offset", extra]]
+  for _ in 0..rng.below(4) {
+    name = ["g", "mill, old", "the \"gut\"", "two\nlines", "a b", ""][rng.below(6)]
+    rows.push([name, "r", "{rng.below(7)}", ["", "x, y"][rng.below(2)]])
+  }
+
+  spaces = ["", " ", "  ", "\t"]
+  var tight = "", spaced = ""
+  for row in rows {
+    for column, cell in row {
+      is_quoted = cell.has(',') or cell.has('"') or cell.has('\n') or rng.below(3) == 0
+      written = if is_quoted { "\"{cell.replace("\"", "\"\"")}\"" } else { cell }
+      end = if column == row.size - 1 { "\n" } else { "," }
+      tight.add("{written}{end}")
+      spaced.add("{spaces[rng.below(4)]}{written}{spaces[rng.below(4)]}{end}")
+    }
+  }
+
+  expect outcome(spaced) == outcome(tight)
 }
 
 test "a refusal gives its line" {
