@@ -28,8 +28,9 @@
 - All the reaches' lengths have to add up to at most 9,223,372,036,854.775807, so that no distance
   can overflow. A reach that would pass that is refused.
 - Each CSV file is UTF-8 and needs its header. Columns can be in any order, others are ignored, and
-  spaces around a cell are dropped. A header that has a column twice is refused, and a file that
-  isn't UTF-8 counts as one that can't be read.
+  spaces around a cell are dropped, whether or not it's quoted. A header that has a column twice is
+  refused, as is one with two names that are the same run of spaces. A file that isn't UTF-8 counts
+  as one that can't be read.
 - A number in a file or an argument can have an exponent, as in 1e+05.
 - The command stops at the first bad row, gives its file and line, and prints no answers.
 - A batch answers its queries in the file's order, and one that finds nothing prints no row.

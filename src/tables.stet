@@ -51,11 +51,15 @@ pub fn found_cells(found: Found) -> List<Text> {
 }
 
 fn each_row<Row: csv.Csv + Owned, E: Shown>(text: Str, handle: fn(Row) fails E) fails BadTable {
-  var reader = csv.named_reader(text, ',') catch e { fail malformed(e) }
+  // Spaces are dropped around quotes, column names and cells. Otherwise one after a comma would
+  // silently make a separate junction.
+  strict = csv.repair(text, ',', csv.Leniency { trim_around_quotes: true })
+  var reader = csv.named_reader(strict, ',') catch e { fail malformed(e) }
+  reader.rename_columns(name => name.trim()) catch e { fail malformed(e) }
 
   // Without this, a table whose only row was taken for its header would pass as an empty one.
   for column in csv.column_names<Row>() {
-    if not reader.names.any(name => name.trim() == column) {
+    if not reader.names.has(column) {
       fail BadTable { line: reader.line, message: "the header has no column named {column}" }
     }
   }
@@ -64,7 +68,6 @@ fn each_row<Row: csv.Csv + Owned, E: Shown>(text: Str, handle: fn(Row) fails E) 
     has_row = reader.next() catch e { fail malformed(e) }
     if not has_row { return }
 
-    // Cells are trimmed, or a space after a comma would silently make a separate junction.
     row = reader.decode<Row>(csv.RecordOptions { trim_cells: true }) catch e {
       fail BadTable { line: e.line, message: "{e.column} {e.message}" }
     }
