@@ -186,7 +186,6 @@ pub fn Walk.route(self, junctions: ProofOnly<[Junction]>, links: [Link], end: Si
       is_route(links, route, end, at)
     }
 
-    invariant @has_reached(at)
     decreases keys[at] - keys[@start]
 
     link = @arrived_by.get(at) else panic("the walk came to each junction but its start by a link")
