@@ -1,6 +1,9 @@
 # Notes
 
 ## Open questions about the spec
+- **Misspelled junctions.** A junction exists as soon as a reach names it, so a slip in its name
+  splits the river without warning, and the gauges above it are missed. A placeholder such as `NA`
+  joins all the reaches that have it. Should the data list its mouths, so that these can be refused?
 - **Units.** The spec names none. Distances are exact decimals with up to six places, in any one
   unit that the data uses throughout. A seventh place is refused and not rounded, so lengths that
   come from a GIS may need rounding first.
@@ -15,7 +18,7 @@
 4. Water never flows in a circle. A reach is refused for that only if it really would close one,
    and the refusal names that circle's reaches.
 5. A refused addition leaves the index as it was.
-6. A long chain of braids doesn't make a query crawl.
+6. A long chain of braids doesn't make a query crawl, and no order of the rows makes loading crawl.
 7. A reach, a gauge or a query is refused only for a reason that's true of it.
 8. Every call ends, and no distance overflows.
 

@@ -61,7 +61,7 @@ fn main() {
 ```
 
 `locate(name)` returns a gauge's address, and `check_address(address)` fails if one is off the
-network. src/terms.stet has the values and the failures. A blank name, a negative distance or a
+network. src/terms.stet has the values and the failures. An empty name, a negative distance or a
 length of 0 is outside its type and panics, so pass outside data through `Name.of`, `Distance.of` and
 `Length.of`, as in `Length.of(try Span.read(text))`.
 
@@ -103,6 +103,7 @@ isn't proved.
 ## What's only tested
 
 - Speed, of loading and of queries, and that a query with a limit pays only for what's within it.
+  Loading is proved to end, but some shape of network that no test has could still be slow.
   test/large.sh runs a chain of 100,000 braids. test/basins.sh runs basins of 100,000 reaches and
   more, with tributaries, crossing braids and meanders, and compares the answers with its own. Both
   load the rows in three orders. test/orders.sh loads seven kinds of side channel in nine orders.

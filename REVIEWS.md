@@ -7,7 +7,7 @@ spellings of numbers, quotes, spaces, headers, line ends, pipes and a full disk.
 of 24 shapes of network, most in three row orders, and called the library from a program of my own.
 No query listed a wrong gauge or distance, and no circle was missed or misnamed.
 
-### Bugs
+### Bugs, all fixed since
 1. **Loading can take minutes, since it's quadratic.** Take a river that's listed from its mouth up,
    in which each junction has a channel to the sea: for each i, the reaches `j(i) -> sea` and then
    `j(i) -> j(i-1)`. Other networks of 200,000 reaches load in about a second, and README.md gives
@@ -35,4 +35,5 @@ No query listed a wrong gauge or distance, and no circle was missed or misnamed.
   for 100,000 braids, so a batch of 10,000 such queries takes over a minute.
 - **The library isn't a package.** `stet add` refuses this folder, so a caller has to sit in src/.
 - **The output is for programs.** A spreadsheet would run a gauge's name such as `=1+1` as a formula.
-- **A rank could overflow,** as README.md says. I found no input that gets there in less than days.
+- **A rank could overflow,** as README.md says. I found no input that gets there in less than days,
+  though that was before the fix of bug 1 changed how ranks are given.
