@@ -1,15 +1,7 @@
 # Notes
 
 ## Open questions about the spec
-- **Misspelled junctions.** A junction exists as soon as a reach names it, so a slip in its name
-  splits the river without warning, and the gauges above it are missed. A placeholder such as `NA`
-  joins all the reaches that have it. Should the data list its mouths, so that these can be refused?
-- **Units.** The spec names none. Distances are exact decimals with up to six places, in any one
-  unit that the data uses throughout. A seventh place is refused and not rounded, so lengths that
-  come from a GIS may need rounding first.
-- **Reaches of length 0.** Some data sets use them as connectors. They're refused, since a reach is
-  "a stretch of channel", and its two ends would have the same address.
-- **A gauge exactly at the query point.** It isn't below the point, so it's listed, at distance 0.
+None.
 
 ## Rules that must always hold
 1. A query misses no gauge whose water reaches the point, within the distance if one is given.
@@ -21,11 +13,22 @@
 6. A long chain of braids doesn't make a query crawl, and no order of the rows makes loading crawl.
 7. A reach, a gauge or a query is refused only for a reason that's true of it.
 8. Every call ends, and no distance overflows.
+9. A number that needs no rounding keeps its value, and rounding never reverses the order of two
+   numbers. So a gauge that's on its reach as written is still on it.
+10. If the mouths are given and accepted, the water from every reach can only end at a listed mouth.
+    A list of exactly the dead ends is never refused, and changes no answer.
 
 ## Other rules
 - Reaches, junctions and gauges each have their own names, which are compared exactly, including
   case. A reach's or a gauge's name can't be used twice, even for an identical one.
 - Reaches can come in any order, and the network can have separate rivers and several mouths.
+- Distances are in any one unit that the data uses throughout.
+- A reach of length 0 is refused, though some data sets use them as connectors.
+- A gauge exactly at the query point is listed, at distance 0.
+- An address at a junction belongs to its own reach.
+- Names are printed as given, even if a spreadsheet would take one for a formula.
+- A query with no limit may pay for every reach above it.
+- The library is imported from its source, and isn't a package.
 - Nothing can be removed or moved once it's added.
 - If a reach would close several circles, the refusal names one of them.
 - All the reaches' lengths have to add up to at most 9,223,372,036,854.775807, so that no distance
@@ -34,6 +37,19 @@
   spaces around a cell are dropped, whether or not it's quoted. A header that has a column twice is
   refused, as is one with two names that are the same run of spaces. A file that isn't UTF-8 counts
   as one that can't be read.
-- A number in a file or an argument can have an exponent, as in 1e+05.
+- A number in a file or an argument can have any number of digits, and an exponent, as in 1e+05. The
+  command rounds it to the nearest millionth, by its digits as written, with halves going away from
+  zero. The library takes exact values only.
+- The rounded value is what's checked, compared, summed and printed. So an offset of -1e-12 is 0, and
+  a gauge and a point that round to the same offset are at the same place. A length that was more
+  than 0 until it was rounded is refused, and told that it rounds to 0.
+- A dead end is a junction that some reach flows to and none flows from. The library lists them in
+  order of name, which goes by bytes, so `Z` comes before `a`.
+- With `--mouths`, a row that names anything but a dead end is a bad row. It's told that there's no
+  such junction, or the first reach in the file that flows from it. A mouth can be listed twice.
+- If those rows are good, every dead end has to be listed. Otherwise the command prints no answers,
+  and exits with 1 after a line for each unlisted one, in order of name. The line names the junction
+  and the first reach in the file that flows to it.
+- The mouths are read and checked after the reaches, and before the gauges.
 - The command stops at the first bad row, gives its file and line, and prints no answers.
 - A batch answers its queries in the file's order, and one that finds nothing prints no row.
