@@ -34,6 +34,10 @@ channel, which rejoin:
 | gauges | `gauge`, `reach`, `offset` |
 | queries | `query` (a label), `reach`, `offset`, `within` (blank for no limit) |
 
+Every number, in a file or an argument, is rounded to the nearest millionth before it's used, so a
+GIS export loads as it comes. Rounding goes by the digits as written, and halves go away from zero:
+5.0000005 is 5.000001, and -1e-12 is 0. A length that rounds to 0 is refused.
+
 It exits with 1 if a file's contents or a query are refused, and with 2 for a bad argument or a file
 that can't be read.
 
@@ -63,7 +67,8 @@ fn main() {
 `locate(name)` returns a gauge's address, and `check_address(address)` fails if one is off the
 network. src/terms.stet has the values and the failures. An empty name, a negative distance or a
 length of 0 is outside its type and panics, so pass outside data through `Name.of`, `Distance.of` and
-`Length.of`, as in `Length.of(try Span.read(text))`.
+`Length.of`, as in `Length.of(try Span.read(text))`. The library takes exact values only, and never
+rounds.
 
 A query runs Dijkstra's algorithm up from the point, so its time goes by the reaches and gauges
 within its limit, and not by the number of routes. Junctions carry ranks that rise downstream, so

@@ -110,15 +110,65 @@ test "an argument's number is read as a file's is" with scenarios {
   with_tool(() => {
     expect run_command("{both_files} upstream mouth 0.1e+01 --within 15e-1")
       == CommandResult { stdout: "gauge,reach,offset,distance\nbridge,mouth,2.5,1.5\n" }
-    for number in ["1e18", "1e-7"] {
+    for number in ["1e18", "9223372036854.7758075"] {
       for query in ["mouth {number}", "mouth 0 --within {number}"] {
         result = run_command("{both_files} upstream {query}")
         expect result.exit_code == 2
-        expect result.stderr.contains(
-          "from 0 to 9223372036854.775807, with at most 6 decimal places"
-        )
+        expect result.stderr.contains("from 0 to 9223372036854.775807 (see --help)")
       }
     }
+  })
+}
+
+test "a GIS's long decimals are rounded, and then summed and printed" with scenarios {
+  with_tool(() => {
+    scenarios.write_file(
+      "reaches.csv",
+      "reach,from,to,length\nhead,spring,fork,10.123456789012\nmouth,fork,sea,5.0000005\n",
+    )
+    scenarios.write_file(
+      "gauges.csv",
+      "gauge,reach,offset\ntop,head,10.123456789012\nweir,head,1.00000049999999999999\n",
+    )
+    expect run_command("{both_files} upstream mouth 0") == CommandResult {
+      stdout: "gauge,reach,offset,distance\nweir,head,1,6.000001\ntop,head,10.123457,15.123458\n",
+    }
+  })
+}
+
+test "a query's offset and limit are rounded, in arguments and in a batch" with scenarios {
+  header = "gauge,reach,offset,distance\n"
+  with_tool(() => {
+    expect run_command("{both_files} upstream mouth 0.99999951 --within 7.9999996")
+      == CommandResult { stdout: header + "bridge,mouth,2.5,1.5\nweir,head,1,8\n" }
+    for number in ["1e-7", "-1e-12"] {
+      expect run_command("{both_files} upstream mouth {number} --within 2.5")
+        == CommandResult { stdout: header + "bridge,mouth,2.5,2.5\n" }
+      expect run_command("{both_files} upstream mouth 2.5 --within {number}")
+        == CommandResult { stdout: header + "bridge,mouth,2.5,0\n" }
+    }
+
+    scenarios.write_file(
+      "q.csv",
+      """
+        query,reach,offset,within
+        noise,mouth,-1e-12,24999995e-7
+        shy,mouth,0,2.4999994
+        same,mouth,2.5000004,0
+        past,mouth,2.5000005,0
+        """,
+    )
+    expect run_command("{both_files} batch q.csv") == CommandResult {
+      stdout: "query,{header}noise,bridge,mouth,2.5,2.5\nsame,bridge,mouth,2.5,0\n",
+    }
+  })
+}
+
+test "a length that rounds to 0 exits with 1" with scenarios {
+  with_tool(() => {
+    scenarios.write_file("reaches.csv", "{reaches}\nsliver,sea,bay,0.0000004\n")
+    expect run_command("{both_files} upstream mouth 0")
+      == refused("reaches.csv: line 6: length rounds to 0, since it's less than 0.0000005")
   })
 }
 

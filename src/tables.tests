@@ -1,6 +1,7 @@
 import random
 
-const bad_number = "must be a number from 0 to 9223372036854.775807, with at most 6 decimal places"
+const bad_number = "must be a number from 0 to 9223372036854.775807"
+const too_small = "rounds to 0, since it's less than 0.0000005"
 
 fn loaded(reaches: Str, gauges: Str) -> Index {
   var index = Index.new()
@@ -108,9 +109,25 @@ test "a refusal gives its line" {
 test "a bad cell gives its line and column" {
   expect complaint("r,a,,1\n") == "line 2: to can't be blank"
   expect complaint("r,a,b,0\n") == "line 2: length has to be more than 0"
-  expect complaint("r,a,b,{each("0.0000001", "1e30", "far")}\n") == "line 2: length {bad_number}"
+  expect complaint("r,a,b,{each("1e30", "far")}\n") == "line 2: length {bad_number}"
   expect complaint("r,a,b\n") == "line 2: a row has a different number of cells than the header"
   expect complaint("r,a,b,1\n", "g,r,-1\n") == "line 2: offset can't be negative"
+}
+
+test "a length that rounds to 0 is told what's true of it as it was written" {
+  expect complaint("r,a,b,{each("0.0000001", "0.00000049999", "+1e-9999")}\n")
+    == "line 2: length {too_small}"
+  expect complaint("r,a,b,{each("0.00000000", "0e-12", "-1e-12", "-1")}\n")
+    == "line 2: length has to be more than 0"
+  expect complaint("r,a,b,0.0000005\n") == "no complaint"
+}
+
+test "an offset is checked once it's rounded" {
+  expect complaint("r,a,b,1.0000004\n", "g,r,{each("1.0000004", "1.00000049", "-4e-7")}\n")
+    == "no complaint"
+  expect complaint("r,a,b,1\n", "g,r,-5e-7\n") == "line 2: offset can't be negative"
+  expect complaint("r,a,b,1.0000004\n", "g,r,1.0000005\n")
+    == "line 2: offset 1.000001 is past the end of reach r, whose length is 1"
 }
 
 test "a distance can have an exponent, as when R writes 100000" {
@@ -139,17 +156,23 @@ test "each column takes a distance however it's written, or says what's wrong wi
   power = Int(scale) % 24 - 9
   var billionths = i128(digits)
   for _ in -9..power { billionths *= 10 }
-  units = if billionths % 1000 == 0 { Int.of(billionths / 1000) } else { none }
+  units = Int.of((billionths + 500) / 1000)
 
   longest = "r,a,b,9223372036854.775807\n"
   index = loaded("reach,from,to,length\n{longest}", "gauge,reach,offset\n")
   for text in spellings(digits, power) {
     queries = "query,reach,offset,within\nq,r,0,{text}\nq,r,{text},\n"
-    if units is some(exact) {
-      distance = Distance(river.Span.units(exact))
-      short = loaded("reach,from,to,length\nr,a,b,{text}\n", "gauge,reach,offset\ng,r,{text}\n")
-      expect short.locate("g")?.offset == distance
-      expect short.check_address(Address { reach: "r", offset: distance + 0.000001 }) fails _
+    if units is some(nearest) {
+      distance = Distance(river.Span.units(nearest))
+      if distance == 0 {
+        expect complaint("r,a,b,{text}\n") == "line 2: length {too_small}"
+        expect complaint("r,a,b,1\n", "g,r,{text}\n") == "no complaint"
+      } else {
+        short = loaded("reach,from,to,length\nr,a,b,{text}\n", "gauge,reach,offset\ng,r,{text}\n")
+        expect short.locate("g")?.offset == distance
+        expect short.check_address(Address { reach: "r", offset: distance + 0.000001 }) fails _
+      }
+
       expect read_queries(index, queries).map(query => (query.point.offset, query.within))
         == [(0, distance), (distance, none)]
     } else {
