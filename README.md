@@ -65,7 +65,10 @@ fn main() {
 ```
 
 `locate(name)` returns a gauge's address, and `check_address(address)` fails if one is off the
-network. src/terms.stet has the values and the failures. An empty name, a negative distance or a
+network. `dead_ends()` lists the junctions that some reach flows to and none flows from, in order of
+name, each with the first reach that was added to it.
+
+src/terms.stet has the values and the failures. An empty name, a negative distance or a
 length of 0 is outside its type and panics, so pass outside data through `Name.of`, `Distance.of` and
 `Length.of`, as in `Length.of(try Span.read(text))`. The library takes exact values only, and never
 rounds.

@@ -1,7 +1,7 @@
 // A network of named reaches, in which water never flows in a circle.
 import ./flow { Junction, Link, is_ranked, is_route, is_wired, rank_above }
 import ./ranking
-import ./terms { Address, BadAddress, Distance, Name, Reach, ReachRefusal }
+import ./terms { Address, BadAddress, DeadEnd, Distance, Name, Reach, ReachRefusal }
 
 pub type Network {
   pub readonly links: List<Link> = [],
@@ -163,4 +163,47 @@ pub fn Network.link_at(self, address: Address) -> Size {
   length = @links[number].length
   if address.offset > length { fail BadAddress.past_end(address, length) }
   number
+}
+
+pub spec fn Network.is_dead_end(self, name: Name) -> Bool {
+  @reaches().any(reach => reach.to == name) and not @reaches().any(reach => reach.from == name)
+}
+
+// Whether this is a dead end, with the first reach that flows to it.
+pub spec fn Network.has_dead_end(self, end: DeadEnd) -> Bool {
+  @is_dead_end(end.junction)
+    and @reaches().first_where(reach => reach.to == end.junction)?.name == end.reach
+}
+
+pub fn Network.dead_ends(self) -> List<DeadEnd> {
+  claim every end in result { @has_dead_end(end) }
+  claim every name: Name {
+    if @is_dead_end(name) { result.any(end => end.junction == name) }
+  }
+
+  claim every j in 0..result.size {
+    every i in 0..j { result[i].junction < result[j].junction }
+  }
+
+  var ends = List<DeadEnd>()
+  for done, junction in @junctions {
+    invariant every end in ends {
+      @has_dead_end(end) and @junction_numbers.get(end.junction) is some(n) and n < done
+    }
+
+    invariant every earlier in @junctions[..done] {
+      if @is_dead_end(earlier.name) { ends.any(end => end.junction == earlier.name) }
+    }
+
+    invariant every j in 0..ends.size {
+      every i in 0..j { ends[i].junction != ends[j].junction }
+    }
+
+    if junction.outflows.is_empty() and junction.inflows.min() is some(first) {
+      ends.push(DeadEnd { junction: junction.name, reach: @links[first].name })
+    }
+  }
+
+  ends.sort_by(end => end.junction[..])
+  ends
 }

@@ -13,6 +13,7 @@ pub type Reach = terms.Reach
 pub type Address = terms.Address
 pub type Gauge = terms.Gauge
 pub type Found = terms.Found
+pub type DeadEnd = terms.DeadEnd
 pub type ReachRefusal = terms.ReachRefusal
 pub type BadAddress = terms.BadAddress
 pub type DuplicateGauge = terms.DuplicateGauge
@@ -117,6 +118,23 @@ pub fn Index.check_address(self, address: Address) {
   claim if fails fault { @network.is_fault_of(address, fault) }
 
   _ = @network.link_at(address)
+}
+
+// Returns the junctions that some reach flows to and none flows from, in order of name. Any that
+// isn't a real mouth is a place where the river is cut.
+pub fn Index.dead_ends(self) -> List<DeadEnd> {
+  claim terminates
+  claim never panics
+  claim every end in result { @network.has_dead_end(end) }
+  claim every name: Name {
+    if @network.is_dead_end(name) { result.any(end => end.junction == name) }
+  }
+
+  claim every j in 0..result.size {
+    every i in 0..j { result[i].junction < result[j].junction }
+  }
+
+  @network.dead_ends()
 }
 
 // Returns the gauges whose water reaches a point, nearest first and then by name. Each is listed

@@ -116,6 +116,28 @@ test "separate rivers, and the mouths of a delta, see only their own water" {
   expect listed(index, at("creek", 0)) == "c=1"
 }
 
+fn dead_ends_of(index: Index) -> Text {
+  index.dead_ends().map(end => "{end.junction}<{end.reach}").join(" ")
+}
+
+test "dead ends come in order of name, each with the first reach that flows to it" {
+  expect dead_ends_of(Index.new()) == "" and dead_ends_of(braid()) == "sea<mouth"
+  index = index_of(
+    [("z", "a", "sea", 1), ("y", "a", "bay", 1), ("x", "b", "sea", 1), ("w", "c", "Tarn", 1)],
+    [],
+  )
+  expect dead_ends_of(index) == "Tarn<w bay<y sea<z"
+}
+
+test "a dead end lasts until a reach flows from it, and a refused reach doesn't count" {
+  var index = braid()
+  expect index.add_reach(Reach { name: "pump", from: "sea", to: "spring", length: 1 }) fails _
+  expect index.add_reach(Reach { name: "head", from: "sea", to: "ocean", length: 1 }) fails _
+  expect dead_ends_of(index) == "sea<mouth"
+  index.add_reach(Reach { name: "strait", from: "sea", to: "ocean", length: 1 })
+  expect dead_ends_of(index) == "ocean<strait"
+}
+
 test "a query has to be on the network" {
   expect braid().upstream(at("nile", 0)) fails :unknown_reach("nile")
   expect braid().upstream(at("mouth", 5.1)) fails :past_end(at("mouth", 5.1), 5)
@@ -182,6 +204,22 @@ test "queries agree with the model as the network grows" (seed: u64) {
     expect index.upstream(point) == model(reaches, gauges, point, none)
     expect index.upstream(point, limit) == model(reaches, gauges, point, limit)
     expect swept_model(reaches, gauges, point) == model(reaches, gauges, point, none)
+  }
+}
+
+test "dead ends agree with a search of the reaches as the network grows" (seed: u64) {
+  var rng = random.new(seed), index = Index.new(), reaches = List<Reach>()
+  junctions = List.filled_by(12, n => Name("j{n}")).sorted()
+  for n in 0..16 {
+    reach = Reach { name: "r{n}", from: "j{rng.below(12)}", to: "j{rng.below(12)}", length: 1 }
+    index.add_reach(reach) catch :circle(_) { continue }
+    reaches.push(reach)
+
+    expect index.dead_ends()
+      == junctions
+        .filter(junction => not reaches.any(r => r.from == junction))
+        .filter_map(junction => reaches.first_where(r => r.to == junction))
+        .map(first => DeadEnd { junction: first.to, reach: first.name })
   }
 }
 

@@ -20,6 +20,10 @@ pub data Gauge { name: Name, address: Address }
 // A gauge that a query found, and its shortest distance along the water to the query's point.
 pub data Found { gauge: Gauge, distance: Distance }
 
+// A junction that some reach flows to and none flows from, and the first reach that was added to
+// it.
+pub data DeadEnd { junction: Name, reach: Name }
+
 pub type ReachRefusal =
   | duplicate_reach(Name)
   // The refused reach, and then the others in the order that water would flow.
