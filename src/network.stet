@@ -1,7 +1,7 @@
 // A network of named reaches, in which water never flows in a circle.
 import ./flow { Junction, Link, is_ranked, is_route, is_wired, rank_above }
 import ./ranking
-import ./terms { Address, BadAddress, DeadEnd, Distance, Name, Reach, ReachRefusal }
+import ./terms { Address, BadAddress, BadMouth, DeadEnd, Distance, Name, Reach, ReachRefusal }
 
 pub type Network {
   pub readonly links: List<Link> = [],
@@ -12,6 +12,8 @@ pub type Network {
   total_length: Distance = 0,
 }
   claim is_wired(@junctions, @links), is_ranked(@junctions, @links)
+  // A junction exists only because a reach starts or ends there.
+  claim every junction in @junctions { junction.inflows.size + junction.outflows.size > 0 }
   // Names and numbers match one to one.
   claim every name, n in @junction_numbers { n < @junctions.size and @junctions[n].name == name }
   claim every n, junction in @junctions { @junction_numbers.get(junction.name) == n }
@@ -115,9 +117,18 @@ pub fn Network.add(edit self, reach: Reach) {
 
       (from, to)
     }
-    (some(from), none) => (from, @add_junction(reach.to, rank_above(@junctions[from].rank, 1)))
-    (none, some(to)) => (@add_junction(reach.from, rank_above(@junctions[to].rank, -1)), to)
-    (none, none) => (@add_junction(reach.from, 0), @add_junction(reach.to, 1))
+    (some(from), none) => {
+      rank = rank_above(@junctions[from].rank, 1)
+      (from, add_junction(edit @junctions, edit @junction_numbers, reach.to, rank))
+    }
+    (none, some(to)) => {
+      rank = rank_above(@junctions[to].rank, -1)
+      (add_junction(edit @junctions, edit @junction_numbers, reach.from, rank), to)
+    }
+    (none, none) => (
+      add_junction(edit @junctions, edit @junction_numbers, reach.from, 0),
+      add_junction(edit @junctions, edit @junction_numbers, reach.to, 1),
+    )
   }
 
   number = @links.size
@@ -128,12 +139,19 @@ pub fn Network.add(edit self, reach: Reach) {
   @total_length = total_length
 }
 
-fn Network.add_junction(edit self, name: Name, rank: Int) -> Size {
-  proved require not @junction_numbers.has(name)
+// This takes the fields and not the Network, whose claims don't hold until the junction has a
+// reach.
+fn add_junction(
+  edit junctions: List<Junction>,
+  edit numbers: Map<Name, Size>,
+  name: Name,
+  rank: Int,
+) -> Size {
+  proved require not numbers.has(name)
 
-  number = @junctions.size
-  @junctions.push(Junction { name, rank })
-  @junction_numbers[name] = number
+  number = junctions.size
+  junctions.push(Junction { name, rank })
+  numbers[name] = number
   number
 }
 
@@ -206,4 +224,24 @@ pub fn Network.dead_ends(self) -> List<DeadEnd> {
 
   ends.sort_by(end => end.junction[..])
   ends
+}
+
+// Whether a complaint says something that's true of this name.
+pub spec fn Network.rules_out_mouth(self, name: Name, fault: BadMouth) -> Bool {
+  match fault {
+    :unknown_junction(named) =>
+      named == name and not @reaches().any(reach => reach.from == name or reach.to == name)
+    :flows_on(named, outflow) =>
+      named == name and @reaches().first_where(reach => reach.from == name)?.name == outflow
+  }
+}
+
+pub fn Network.check_mouth(self, name: Name) {
+  claim succeeds == @is_dead_end(name)
+  claim if fails fault { @rules_out_mouth(name, fault) }
+
+  number = @junction_numbers.get(name) else fail BadMouth.unknown_junction(name)
+  if @junctions[number].outflows.min() is some(first) {
+    fail BadMouth.flows_on(name, @links[first].name)
+  }
 }

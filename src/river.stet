@@ -16,6 +16,7 @@ pub type Found = terms.Found
 pub type DeadEnd = terms.DeadEnd
 pub type ReachRefusal = terms.ReachRefusal
 pub type BadAddress = terms.BadAddress
+pub type BadMouth = terms.BadMouth
 pub type DuplicateGauge = terms.DuplicateGauge
 
 // The offsets and numbers of one reach's gauges, from its downstream end up.
@@ -135,6 +136,16 @@ pub fn Index.dead_ends(self) -> List<DeadEnd> {
   }
 
   @network.dead_ends()
+}
+
+// Fails unless the junction is a dead end, since water can leave the network nowhere else.
+pub fn Index.check_mouth(self, junction: Name) {
+  claim terminates
+  claim never panics
+  claim succeeds == @network.is_dead_end(junction)
+  claim if fails fault { @network.rules_out_mouth(junction, fault) }
+
+  @network.check_mouth(junction)
 }
 
 // Returns the gauges whose water reaches a point, nearest first and then by name. Each is listed

@@ -138,6 +138,15 @@ test "a dead end lasts until a reach flows from it, and a refused reach doesn't 
   expect dead_ends_of(index) == "ocean<strait"
 }
 
+test "only a dead end can be a mouth" {
+  expect braid().check_mouth("sea") succeeds
+  expect braid().check_mouth("spring") fails :flows_on("spring", "head")
+  expect braid().check_mouth("split") fails :flows_on("split", "long")
+  for name in [Name("Sea"), "mouth", "m"] {
+    expect braid().check_mouth(name) fails :unknown_junction(_)
+  }
+}
+
 test "a query has to be on the network" {
   expect braid().upstream(at("nile", 0)) fails :unknown_reach("nile")
   expect braid().upstream(at("mouth", 5.1)) fails :past_end(at("mouth", 5.1), 5)

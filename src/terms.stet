@@ -52,6 +52,19 @@ pub BadAddress is Shown {
   }
 }
 
+// Why a name that was given as a mouth isn't a dead end.
+pub type BadMouth = unknown_junction(Name) | flows_on(junction: Name, reach: Name)
+
+pub BadMouth is Shown {
+  fn text(self) -> Text {
+    match self {
+      :unknown_junction(name) => "there's no junction named {name}"
+      :flows_on(junction, reach) =>
+        "junction {junction} isn't a mouth, since reach {reach} flows from it"
+    }
+  }
+}
+
 pub data DuplicateGauge { name: Name }
 
 pub DuplicateGauge is Shown {
