@@ -32,6 +32,7 @@ channel, which rejoin:
 |-|-|
 | reaches | `reach`, `from`, `to`, `length` |
 | gauges | `gauge`, `reach`, `offset` |
+| mouths | `junction` |
 | queries | `query` (a label), `reach`, `offset`, `within` (blank for no limit) |
 
 Every number, in a file or an argument, is rounded to the nearest millionth before it's used, so a
@@ -40,6 +41,25 @@ GIS export loads as it comes. Rounding goes by the digits as written, and halves
 
 It exits with 1 if a file's contents or a query are refused, and with 2 for a bad argument or a file
 that can't be read.
+
+### Check the mouths
+
+**Pass `--mouths FILE` whenever you can,** to either command. Without it, a misspelled junction cuts
+the river in two with no warning, and the gauges above the cut are missed.
+
+The file lists where water leaves the network. A **dead end** is a junction that some reach flows to
+and none flows from. Each row has to name a dead end, and every dead end has to be listed. If some
+aren't, the command prints no answers, and reports them all. Say that `short` flowed to `jion`:
+
+    $ tmp/river --reaches slip.csv --gauges example/gauges.csv --mouths example/mouths.csv upstream mouth 0
+    river: example/mouths.csv: junction jion is a dead end that isn't listed, and reach short flows to it
+
+It can't catch a slip that leaves the dead ends as they were:
+- **A slip in where just one channel of a fork starts.** That channel seems to rise at a spring of
+  its own, while the others still drain the fork. Gauges above the fork are then missed from that
+  channel, and may be given a longer distance from below it.
+- **A placeholder such as `NA` that joins reaches.** If some flow to it and some from it, it looks
+  like any other junction.
 
 ## The library
 
@@ -66,7 +86,8 @@ fn main() {
 
 `locate(name)` returns a gauge's address, and `check_address(address)` fails if one is off the
 network. `dead_ends()` lists the junctions that some reach flows to and none flows from, in order of
-name, each with the first reach that was added to it.
+name, each with the first reach that was added to it. `check_mouth(junction)` fails if a junction
+isn't one, and `unlisted_dead_ends(mouths)` returns those that a set of names leaves out.
 
 src/terms.stet has the values and the failures. An empty name, a negative distance or a
 length of 0 is outside its type and panics, so pass outside data through `Name.of`, `Distance.of` and

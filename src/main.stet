@@ -1,4 +1,4 @@
-// The command, which loads a network from two CSV files and prints what's upstream as CSV.
+// The command, which loads a network from CSV files and prints what's upstream as CSV.
 import cli
 import csv
 import io
@@ -11,11 +11,15 @@ import ./tables
 data Options {
   reaches: cli.File,  // CSV with the columns reach, from, to and length
   gauges: cli.File,   // CSV with the columns gauge, reach and offset
+  mouths: cli.File?,  // CSV with the column junction, which has to list exactly the dead ends
   command: Command,
 }
 
 Options is cli.Cli {
-  reaches as "--reaches FILE", gauges as "--gauges FILE", command as "COMMAND"
+  reaches as "--reaches FILE",
+  gauges as "--gauges FILE",
+  mouths as "--mouths FILE",
+  command as "COMMAND"
 }
 
 type Command =
@@ -29,23 +33,32 @@ data Limit {
 
 Limit is cli.Cli { within as "--within N" }
 
-// The index refused a file or a query.
-data Refused { message: Text }
+// The index refused a file or a query. Each message is printed on a line of its own.
+data Refused { messages: List<Text> }
 
 fn load(options: Options) -> Index {
   var index = Index.new()
   read_table(options.reaches, text => tables.add_reaches(edit index, text))
+  if options.mouths is some(file) { check_mouths(index, file) }
   read_table(options.gauges, text => tables.add_gauges(edit index, text))
   index
 }
 
+fn check_mouths(index: Index, file: cli.File) {
+  mouths = read_table(file, text => tables.read_mouths(index, text))
+  messages = index.unlisted_dead_ends(mouths).map(
+    end => "{file.text()}: junction {end.junction} is a dead end that isn't listed, and reach {end.reach} flows to it"
+  )
+  if not messages.is_empty() { fail Refused { messages } }
+}
+
 fn read_table<T: Owned>(file: cli.File, parse: fn(Str) -> T fails tables.BadTable) -> T {
   text = io.read_text(file.path())
-  parse(text) catch e { fail Refused { message: "{file.text()}: {e}" } }
+  parse(text) catch e { fail Refused { messages: ["{file.text()}: {e}"] } }
 }
 
 fn print_upstream(index: Index, point: Address, within: Distance?) {
-  found = index.upstream(point, within) catch e { fail Refused { message: "{e}" } }
+  found = index.upstream(point, within) catch e { fail Refused { messages: ["{e}"] } }
   var writer = csv.Writer.for_programs(',', line_ending: :lf)
   writer.write_row(tables.found_columns)
   for item in found { writer.write_row(tables.found_cells(item)) }
@@ -82,7 +95,10 @@ fn main() -> u8 {
   options = cli.read<Options>("river") catch e { return cli.report(e) }
   run(options) catch failure {
     return match failure {
-      Refused(refused) => io.report(1, "river: {system.unquoted_line(refused.message)}")
+      Refused(refused) => {
+        for message in refused.messages { Log.line("river: {system.unquoted_line(message)}") }
+        1
+      }
       io.Error(e) => io.report(2, "river: {system.unquoted_line(e.unquoted())}")
     }
   }

@@ -1,4 +1,5 @@
 // These tests run the real main on a simulated machine.
+import random
 import server/scenarios { CommandResult, run_command, start_command }
 
 const reaches = """
@@ -177,5 +178,107 @@ test "a reader that goes away ends the tool with 141" with scenarios {
     process = start_command("{both_files} upstream mouth 0")
     process.close_output()
     expect process.wait_for_exit(1m) == 141
+  })
+}
+
+const with_mouths = "--reaches reaches.csv --gauges gauges.csv --mouths m.csv"
+
+// The complaint about these dead ends, each of which is a junction and a reach.
+fn unlisted(ends: [(Text, Text)]) -> CommandResult {
+  lines = ends.map(
+    ((
+      junction,
+      reach,
+    )) => "river: m.csv: junction {junction} is a dead end that isn't listed, and reach {reach} flows to it\n"
+  )
+  CommandResult { exit_code: 1, stderr: lines.join("") }
+}
+
+test "a list of the mouths changes no answer, even if it has one twice" with scenarios {
+  with_tool(() => {
+    scenarios.write_file("reaches.csv", "{reaches}\ncreek,bog,lake,4\narm,join,bay,2\n")
+    scenarios.write_file("m.csv", "note,junction\ncoast,sea\ninland,lake\ncoast,bay\nagain,sea\n")
+    scenarios.write_file("q.csv", "query,reach,offset,within\nestuary,mouth,0,\n")
+    query = each("upstream mouth 0", "batch q.csv")
+    answer = run_command("{both_files} {query}")
+    expect answer.exit_code == 0 and answer.stdout.lines().size == 4
+    expect run_command("{with_mouths} {query}") == answer
+  })
+}
+
+test "every misspelled junction is reported in one run, but only with --mouths" with scenarios {
+  with_tool(() => {
+    scenarios.write_file(
+      "reaches.csv",
+      reaches.replace("join,7", "Join,7").replace("join,3", "jion,3"),
+    )
+    scenarios.write_file("m.csv", "junction\nsea\n")
+    expect run_command("{with_mouths} upstream mouth 0")
+      == unlisted([("Join", "long"), ("jion", "short")])
+    expect run_command("{both_files} upstream mouth 0")
+      == CommandResult { stdout: "gauge,reach,offset,distance\nbridge,mouth,2.5,2.5\n" }
+  })
+}
+
+test "the mouths are checked after the reaches, and before the gauges" with scenarios {
+  with_tool(() => {
+    scenarios.write_file("reaches.csv", reaches.replace("mouth,join", "mouth,joyn"))
+    scenarios.write_file("gauges.csv", "{gauges}\nlost,nowhere,1\n")
+    scenarios.write_file("q.csv", "query,reach,offset,within\nestuary,mouth,0,\n")
+    expect run_command("{with_mouths} batch q.csv")
+      == CommandResult { exit_code: 2, stderr: "river: m.csv: no such file or folder\n" }
+    scenarios.write_file("m.csv", "junction\nsea\n")
+    expect run_command("{with_mouths} batch q.csv") == unlisted([("join", "long")])
+    scenarios.write_file("reaches.csv", "{reaches}\nhead,sea,ocean,1\n")
+    expect run_command("{with_mouths} batch q.csv")
+      == refused("reaches.csv: line 6: there's already a reach named head")
+  })
+}
+
+test "a mouth that isn't a dead end is a bad row, and is reported alone" with scenarios {
+  with_tool(() => {
+    scenarios.write_file("m.csv", "junction\nsea\njoin\n")
+    expect run_command("{with_mouths} upstream mouth 0")
+      == refused("m.csv: line 3: junction join isn't a mouth, since reach mouth flows from it")
+    scenarios.write_file("m.csv", "junction\nsee\njoin\n")
+    expect run_command("{with_mouths} upstream mouth 0")
+      == refused("m.csv: line 2: there's no junction named see")
+  })
+}
+
+test "a dead end takes one line, even if its name has a line break" with scenarios {
+  with_tool(() => {
+    scenarios.write_file("reaches.csv", "{reaches}\narm,join,\"the\nbay\",2\n")
+    scenarios.write_file("m.csv", "junction\n")
+    expect run_command("{with_mouths} upstream mouth 0")
+      == unlisted([("sea", "mouth"), (`the\x0abay`, "arm")])
+  })
+}
+
+test "a list is accepted exactly when it has every dead end" (seed: u64) with scenarios {
+  var rng = random.new(seed), rows = List<(Text, Text, Text)>()
+  for n in 0..rng.below(10) {
+    from = rng.below(7)
+    rows.push(("r{n}", "j{from}", "j{from + 1 + rng.below(7 - from)}"))
+  }
+
+  var listed = "junction\n", missing = List<(Text, Text)>()
+  for junction in List.filled_by(8, n => "j{n}") {
+    first = rows.first_where(row => row.2 == junction) else continue
+    if rows.any(row => row.1 == junction) { continue }
+    if rng.below(3) == 0 { missing.push((junction, first.0)) } else { listed.add("{junction}\n") }
+  }
+
+  lines = rows.map(((name, from, to)) => "{name},{from},{to},1\n")
+  with_tool(() => {
+    scenarios.write_file("reaches.csv", "{reaches}\n{lines.join("")}")
+    scenarios.write_file("m.csv", "{listed}sea\n")
+    expected = if missing.is_empty() {
+      run_command("{both_files} upstream mouth 0")
+    } else {
+      unlisted(missing)
+    }
+
+    expect run_command("{with_mouths} upstream mouth 0") == expected
   })
 }

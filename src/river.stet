@@ -148,6 +148,14 @@ pub fn Index.check_mouth(self, junction: Name) {
   @network.check_mouth(junction)
 }
 
+// Returns the dead ends that aren't among these mouths, in order of name.
+pub fn Index.unlisted_dead_ends(self, mouths: Set<Name>) -> List<DeadEnd> {
+  claim terminates
+  claim never panics
+
+  @dead_ends().filter(end => not mouths.has(end.junction))
+}
+
 // Returns the gauges whose water reaches a point, nearest first and then by name. Each is listed
 // once, at its shortest distance. With `within`, it leaves out those that are further than that.
 pub fn Index.upstream(self, point: Address, within: Distance? = none) -> List<Found> {

@@ -6,6 +6,7 @@ import ./terms { shown }
 
 data ReachRow is csv.Csv { reach: Name, from: Name, to: Name, length: GivenLength }
 data GaugeRow is csv.Csv { gauge: Name, reach: Name, offset: GivenDistance }
+data MouthRow is csv.Csv { junction: Name }
 data QueryRow is csv.Csv { query: Name, reach: Name, offset: GivenDistance, within: GivenDistance? }
 
 pub data Query { name: Name, point: Address, within: Distance? }
@@ -29,6 +30,17 @@ pub fn add_gauges(edit index: Index, text: Str) {
       address: Address { reach: row.reach, offset: row.offset.value },
     })
   })
+}
+
+// Stops at the first row that isn't a dead end.
+pub fn read_mouths(index: Index, text: Str) -> Set<Name> {
+  var mouths = Set<Name>()
+  each_row<MouthRow>(text, row => {
+    index.check_mouth(row.junction)
+    _ = mouths.add(row.junction)
+  })
+
+  mouths
 }
 
 // Checks each query's point, so that a bad one is reported before any answer is printed.

@@ -94,6 +94,22 @@ test "spaces around cells never change what's loaded, or why it's refused" (seed
   expect outcome(spaced) == outcome(tight)
 }
 
+test "the mouths are read like the other tables" {
+  index =
+    loaded("reach,from,to,length\nr,a, sea ,1\ns,a,\"bay, north\",1\n", "gauge,reach,offset\n")
+  expect read_mouths(index, "\u{feff} junction \r\nsea \r\n\r\n \"bay, north\"\r\nsea")
+    == Set<Name>.of(["sea", "bay, north"])
+  expect read_mouths(index, each("", "sea\n")) fails BadTable {
+    line: 1,
+    message: "the header has no column named junction",
+  }
+
+  expect read_mouths(
+    index,
+    each("junction\nsea\n\"\"\n", "junction,note\nsea,\n,x\n"),
+  ) fails BadTable { line: 3, message: "junction can't be blank" }
+}
+
 test "a refusal gives its line" {
   expect complaint("r,a,b,1\ns,b,c,1\nt,c,a,1\n")
     == "line 4: water would flow in a circle through t -> r -> s"

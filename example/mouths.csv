@@ -1,0 +1,2 @@
+junction
+sea
