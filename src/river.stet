@@ -152,8 +152,33 @@ pub fn Index.check_mouth(self, junction: Name) {
 pub fn Index.unlisted_dead_ends(self, mouths: Set<Name>) -> List<DeadEnd> {
   claim terminates
   claim never panics
+  claim every end in result { @network.has_dead_end(end) and not mouths.has(end.junction) }
+  claim every name: Name {
+    if @network.is_dead_end(name) and not mouths.has(name) {
+      result.any(end => end.junction == name)
+    }
+  }
+
+  claim every j in 0..result.size {
+    every i in 0..j { result[i].junction < result[j].junction }
+  }
 
   @dead_ends().filter(end => not mouths.has(end.junction))
+}
+
+// A list of exactly the dead ends passes both checks.
+pub proof fn accepts_the_dead_ends(index: Index, mouths: Set<Name>) {
+  require every name: Name { mouths.has(name) == index.network.is_dead_end(name) }
+  claim every name in mouths { index.check_mouth(name) returns _ }
+  claim index.unlisted_dead_ends(mouths).is_empty()
+}
+
+// Once the mouths are accepted, no water is stranded. Each reach flows to a listed mouth or on into
+// another reach, and since there's no circle (network.has_no_circle), it can't go on forever.
+pub proof fn water_ends_at_a_mouth(index: Index, mouths: Set<Name>, reach: Reach) {
+  claim if index.unlisted_dead_ends(mouths).is_empty() and index.network.reaches().has(reach) {
+    mouths.has(reach.to) or index.network.reaches().any(next => next.from == reach.to)
+  }
 }
 
 // Returns the gauges whose water reaches a point, nearest first and then by name. Each is listed
