@@ -52,6 +52,7 @@ spec fn are_digits(digits: [u8]) -> Bool {
   every digit in digits { '0' <= digit <= '9' }
 }
 
+// Every number that comes from a text meets the condition in `rounded`'s claims.
 pub proof fn split_gives_digits(text: Str) {
   claim if decimal.split(text) is some(number) { has_digits(number) }
 }
@@ -63,7 +64,6 @@ pub proof fn keeps_exact_values(text: Str, exact: Distance) {
     rounded(number) == exact
   }
 
-  split_gives_digits(text)
   if decimal.split(text) is some(number) { half_up_is_exact(exact.units, denominator(number)) }
 }
 

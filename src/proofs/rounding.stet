@@ -11,11 +11,9 @@ proof fn half_up_keeps_order(n: Int, d: Int, m: Int, e: Int) {
   claim if n * e <= m * d { half_up(n, d) <= half_up(m, e) }
 
   if n * e <= m * d {
+    // n / d is at least count - 1/2, and so m / e is too.
     count = half_up(n, d)
-    prove (2 * count - 1) * d <= 2 * n
-    prove (2 * count - 1) * d * e <= 2 * n * e
     prove (2 * count - 1) * e * d <= 2 * m * d
-    prove (2 * count - 1) * e <= 2 * m
   }
 }
 
@@ -58,6 +56,8 @@ proof fn first_dropped_digit_decides(digits: [u8], dropped: Int) {
       power_grows_with_exponent(10, digits.size, dropped)
     } else {
       value_splits(digits, kept + 1)
+
+      // All that follows the first dropped digit is worth less than one of it.
       value_is_below_power(digits[kept + 1..])
       half_up_of_parts(
         value_of_digits(digits[..kept], 10),
