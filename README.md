@@ -115,13 +115,24 @@ These hold for the library's calls, as long as memory doesn't run out:
   network. The reason that any refusal gives is true.
 - An accepted reach or gauge is stored as given, and `locate` returns the gauge's address. A refusal
   leaves the index exactly as it was.
+- `dead_ends` lists exactly the dead ends, once each and in order of name, with the first reach to
+  each. `unlisted_dead_ends` does the same for those that aren't in its set. `check_mouth` accepts
+  exactly the dead ends, and the reason that it gives for any other name is true.
+- If no dead end is unlisted, every reach flows to a listed mouth or on into another reach. With no
+  circles, water can then only end at a listed mouth. A list of exactly the dead ends passes both
+  checks.
 - Every addition, lookup and query ends, and none panics, apart from the overflow of a rank (below).
   No distance along the water is more than the total length, so a query's sums can't overflow.
 - However many routes the braids make, a query's search goes up from a junction no more times in all
   than the network has junctions. That counts steps of the search, and not time.
 
-The proofs take the claims of Stet's own libraries as given, and stop at src/river.stet: the command
-isn't proved.
+These hold for the command's rounding, once a number is split into its sign, digits and exponent:
+- It gives the nearest millionth, with halves going away from zero, and refuses a number only if
+  that's too large. It always ends, and never panics.
+- A distance that's a whole count of millionths keeps its value, and no two numbers change order.
+
+The proofs take the claims of Stet's own libraries as given. They stop at src/river.stet and
+src/rounding.stet: the rest of the command isn't proved.
 
 ## What's checked at run time
 
@@ -136,6 +147,11 @@ isn't proved.
   test/large.sh runs a chain of 100,000 braids. test/basins.sh runs basins of 100,000 reaches and
   more, with tributaries, crossing braids and meanders, and compares the answers with its own. Both
   load the rows in three orders. test/orders.sh loads seven kinds of side channel in nine orders.
+  test/export.sh loads 200,000 reaches with long decimals, and checks their 100,000 mouths.
 - That the claims describe a real river. Queries and refused circles are compared with plain models,
   on random networks of up to about 600 reaches.
+- Splitting a number's text, that it's read as `Span.read` reads it if it needs no rounding, and that
+  every column and argument is rounded before it's checked.
+- That the command makes both checks of the mouths, between the reaches and the gauges, and that
+  passing them changes no answer.
 - Reading and writing CSV, the messages and the exit codes.
