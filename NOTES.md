@@ -4,7 +4,7 @@
 None.
 
 ## Rules that must always hold
-1. A query misses no gauge whose water reaches the point, within the distance if one is given.
+1. An `upstream` query misses no gauge whose water reaches the point, within the distance if one is given.
 2. A query never lists a gauge that's below the point, on another branch or too far away.
 3. A gauge is listed once, at its shortest distance along the water, and the nearest comes first.
 4. Water never flows in a circle. A reach is refused for that only if it really would close one,
@@ -17,6 +17,12 @@ None.
    numbers. So a gauge that's on its reach as written is still on it.
 10. If the mouths are given and accepted, the water from every reach can only end at a listed mouth.
     A list of exactly the dead ends is never refused, and changes no answer.
+11. No water is counted twice: among the inflow gauges of one answer, none is upstream of another or
+    shares its address.
+12. No gauge is dropped from them without cause. Each that `upstream` lists, and that's first by name
+    at its address, is listed, or is downstream of a listed one, or has a listed one on its every way
+    to the point. A gauge's balance leaves out those at its own address.
+13. A share is `all` exactly when none of the gauge's water can miss the point.
 
 ## Other rules
 - Reaches, junctions and gauges each have their own names, which are compared exactly, including
@@ -27,7 +33,16 @@ None.
 - A gauge exactly at the query point is listed, at distance 0.
 - An address at a junction belongs to its own reach.
 - Names are printed as given, even if a spreadsheet would take one for a formula.
-- A query with no limit may pay for every reach above it.
+- An `upstream` query with no limit may pay for every reach above it, and a query for inflow gauges
+  may even with a limit. Neither pays for the rest of the network.
+- A query for inflow gauges doesn't crawl however many rounds of setting aside it takes, and `balance`
+  takes seconds on a chain of 100,000 braids with a gauge on every reach.
+- The limit says which gauges count, by their shortest distance. The ways that expose a gauge, set
+  one aside or decide its share can be of any length.
+- Gauges at one junction but on different reaches have different addresses. So a gauge's balance can
+  list another at distance 0.
+- `balance` takes the gauges in order of name, by bytes. Each of several at one address gets the same
+  rows, and one with nothing above it gets none.
 - The library is imported from its source, and isn't a package.
 - Nothing can be removed or moved once it's added.
 - If a reach would close several circles, the refusal names one of them.
