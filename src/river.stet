@@ -19,8 +19,8 @@ pub type BadAddress = terms.BadAddress
 pub type BadMouth = terms.BadMouth
 pub type DuplicateGauge = terms.DuplicateGauge
 
-// The offsets and numbers of one reach's gauges, from its downstream end up.
-type Placements = SortedMap<(Distance, Size), ()>
+// The numbers of one reach's gauges, from its downstream end up, and by name at each offset.
+type Placements = SortedMap<(Distance, Text), Size>
 
 pub type Index {
   network: Network = Network.new(),
@@ -37,13 +37,14 @@ pub type Index {
   claim every n, gauge in @gauges {
     @network.link_numbers.get(gauge.address.reach) is some(link)
       and gauge.address.offset <= @network.links[link].length
-      and @placements[link].has((gauge.address.offset, n))
+      and @placements[link].get((gauge.address.offset, gauge.name)) == n
   }
   claim every link, placed in @placements {
     every entry in placed.entries() {
-      entry.key.1 < @gauges.size
-        and @gauges[entry.key.1].address.reach == @network.links[link].name
-        and @gauges[entry.key.1].address.offset == entry.key.0
+      entry.value < @gauges.size
+        and @gauges[entry.value].address.reach == @network.links[link].name
+        and @gauges[entry.value].address.offset == entry.key.0
+        and @gauges[entry.value].name == entry.key.1
     }
   }
 
@@ -92,14 +93,14 @@ pub fn Index.add_gauge(edit self, gauge: Gauge) {
   number = @gauges.size
   @gauges.push(gauge)
   @gauge_numbers[gauge.name] = number
-  place(edit @placements[link], gauge.address.offset, number)
+  place(edit @placements[link], gauge, number)
 }
 
-fn place(edit placed: Placements, offset: Distance, number: Size) {
+fn place(edit placed: Placements, gauge: Gauge, number: Size) {
   require placed.size < 1 << 48  // A SortedMap panics at this size.
   claim never panics
 
-  _ = placed.put((offset, number), ())
+  _ = placed.put((gauge.address.offset, gauge.name), number)
 }
 
 // Returns the address of the gauge that has this name.
@@ -275,30 +276,29 @@ fn Index.gauges_on(self, stretch: Stretch, within: Distance?) -> List<Found> {
   claim @has_all_on(result, stretch, within), has_no_repeats(result)
 
   var found = List<Found>()
-  entries = @placements[stretch.link].iter().at_least((stretch.low, 0))
+  entries = @placements[stretch.link].iter().at_least((stretch.low, ""))
   spec all = entries.entries()
   proof entries.is_ascending_when_valid()
   prove every i in 0..all.size {
-    all[i].key.1 < @gauges.size and @gauges[all[i].key.1].address.offset == all[i].key.0
+    all[i].value < @gauges.size and @gauges[all[i].value].address.offset == all[i].key.0
   }
 
   prove every j in 0..all.size {
-    every i in 0..j { all[i].key.1 != all[j].key.1 }
+    every i in 0..j { all[i].value != all[j].value }
   }
 
   for entry in entries {
     invariant _rest.is_valid() and not _rest.is_reversed()
     invariant found.size <= all.size and _rest.entries() == all[found.size..]
     invariant every i, item in found {
-      all[i].key.1 < @gauges.size
-        and item.gauge == @gauges[all[i].key.1]
+      all[i].value < @gauges.size
+        and item.gauge == @gauges[all[i].value]
         and @is_found_on(item, stretch, within)
     }
 
-    (offset, number) = entry.key
-    distance = stretch.base + (offset - stretch.low)
+    distance = stretch.base + (entry.key.0 - stretch.low)
     if not is_within(distance, within) { break }
-    found.push(Found { gauge: @gauges[number], distance })
+    found.push(Found { gauge: @gauges[entry.value], distance })
   }
 
   found

@@ -20,6 +20,11 @@ test "a gauge can be anywhere on its reach, including both ends and beside anoth
   expect index.locate("other") is none and index.locate("") is none
 }
 
+test "a reach's gauges are placed from its downstream end up, and then by name" {
+  index = index_of([("r", "a", "b", 10)], [("a", "r", 2), ("c", "r", 1), ("B", "r", 1)])
+  expect index.placements[0].values().map(n => index.gauges[n].name) == ["B", "c", "a"]
+}
+
 fn read_length(text: Str) -> Length? { Length.of(try Span.read(text)) }
 
 test "a caller can check outside data without a panic" {
