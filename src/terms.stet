@@ -20,6 +20,10 @@ pub data Gauge { name: Name, address: Address }
 // A gauge that a query found, and its shortest distance along the water to the query's point.
 pub data Found { gauge: Gauge, distance: Distance }
 
+// How much of some water passes a point. With `part`, some can go round it or leave by another
+// mouth.
+pub type Share = all | part
+
 // A junction that some reach flows to and none flows from, and the first reach that was added to
 // it.
 pub data DeadEnd { junction: Name, reach: Name }
