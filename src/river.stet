@@ -1,7 +1,9 @@
 // An index of the gauges along a river network. This is the module that the library's users import.
 import sorted { SortedMap }
 import ./flow
+import ./inflow
 import ./network { Network }
+import ./placements { Placements, Spot, first_from, place }
 import ./search { Stretch, flows, is_beyond, is_within }
 import ./terms
 
@@ -13,14 +15,13 @@ pub type Reach = terms.Reach
 pub type Address = terms.Address
 pub type Gauge = terms.Gauge
 pub type Found = terms.Found
+pub type Share = terms.Share
+pub type Inflow = terms.Inflow
 pub type DeadEnd = terms.DeadEnd
 pub type ReachRefusal = terms.ReachRefusal
 pub type BadAddress = terms.BadAddress
 pub type BadMouth = terms.BadMouth
 pub type DuplicateGauge = terms.DuplicateGauge
-
-// The numbers of one reach's gauges, from its downstream end up, and by name at each offset.
-type Placements = SortedMap<(Distance, Text), Size>
 
 pub type Index {
   network: Network = Network.new(),
@@ -94,13 +95,6 @@ pub fn Index.add_gauge(edit self, gauge: Gauge) {
   @gauges.push(gauge)
   @gauge_numbers[gauge.name] = number
   place(edit @placements[link], gauge, number)
-}
-
-fn place(edit placed: Placements, gauge: Gauge, number: Size) {
-  require placed.size < 1 << 48  // A SortedMap panics at this size.
-  claim never panics
-
-  _ = placed.put((gauge.address.offset, gauge.name), number)
 }
 
 // Returns the address of the gauge that has this name.
@@ -261,6 +255,35 @@ pub proof fn lists_nothing_below(
   }
 
   search.flows_one_way(index.network, item.gauge.address, point, item.distance, distance)
+}
+
+// Returns the gauges whose flows can be added up to estimate the flow at a point, in the order of
+// `upstream` and with its distances. README.md says how they're chosen.
+pub fn Index.inflow(self, point: Address, within: Distance? = none) -> List<Inflow> {
+  link = @network.link_at(point)
+  @inflow_on(link, point.offset, first_from(@placements[link], point.offset), within)
+}
+
+// `nearest` is the first gauge that counts on the point's own link. All the water from further up
+// passes it, and if it's beyond the limit then so is the rest.
+fn Index.inflow_on(
+  self,
+  link: Size,
+  offset: Distance,
+  nearest: Spot?,
+  within: Distance?,
+) -> List<Inflow> {
+  if nearest is some(spot) {
+    distance = spot.offset - offset
+    if not is_within(distance, within) { return [] }
+    return [Inflow { gauge: @gauges[spot.gauge], distance, share: :all }]
+  }
+
+  base = @network.links[link].length - offset
+  var found = inflow.choose(@network, @placements, link, base, within)
+    .map(item => Inflow { gauge: @gauges[item.gauge], distance: item.distance, share: item.share })
+  found.sort_by(item => (item.distance, item.gauge.name[..]))
+  found
 }
 
 fn Index.gauges_on(self, stretch: Stretch, within: Distance?) -> List<Found> {

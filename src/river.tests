@@ -58,16 +58,20 @@ fn listed(index: Index, point: Address, within: Distance? = none) -> Text {
 }
 
 // The head splits into a short and a long channel, which rejoin above the mouth.
+const braid_reaches: List<(Name, Name, Name, Length)> = [
+  ("head", "spring", "split", 10),
+  ("long", "split", "join", 7),
+  ("short", "split", "join", 3),
+  ("mouth", "join", "sea", 5),
+]
+
 fn braid() -> Index {
-  index_of(
-    [
-      ("head", "spring", "split", 10),
-      ("long", "split", "join", 7),
-      ("short", "split", "join", 3),
-      ("mouth", "join", "sea", 5),
-    ],
-    [("h", "head", 1), ("l", "long", 6), ("s", "short", 2), ("m", "mouth", 2)],
-  )
+  index_of(braid_reaches, [
+    ("h", "head", 1),
+    ("l", "long", 6),
+    ("s", "short", 2),
+    ("m", "mouth", 2),
+  ])
 }
 
 test "a gauge above a braid is listed once, by the shorter channel" {
@@ -344,4 +348,145 @@ test "a canal across a basin is refused exactly when it would close a circle" (
   }
 
   expect index.upstream(at("r0", 0)) == swept_model(reaches, gauges, at("r0", 0))
+}
+
+fn shown_inflows(found: [Inflow]) -> Text {
+  found.map(f => "{f.gauge.name}={terms.shown(f.distance)}:{f.share.name}").join(" ")
+}
+
+fn inflows(index: Index, point: Address, within: Distance? = none) -> Text {
+  shown_inflows(index.inflow(point, within))
+}
+
+test "the inflow gauges are the first up each channel, if every channel has one" {
+  expect inflows(braid(), at("mouth", 0)) == "m=2:all"
+  expect inflows(braid(), at("mouth", 2)) == "m=0:all"
+  expect inflows(braid(), at("mouth", 3)) == "s=4:all l=8:all"
+  expect inflows(braid(), at("long", 7)) == "h=1:part"
+  expect inflows(braid(), at("head", 2)) == "" and inflows(braid(), at("mouth", 0), 1) == ""
+}
+
+test "a gauge above a braid displaces those in it, if one channel has none within the limit" {
+  index = index_of(braid_reaches, [("weir", "head", 1), ("mill", "long", 6)])
+  expect inflows(index, at("mouth", 3)) == "weir=6:all"
+  expect inflows(braid(), at("mouth", 3), within: 7.999999) == "h=6:all"
+  expect inflows(braid(), at("mouth", 3), within: 5.999999) == "s=4:all"
+}
+
+test "of several gauges at one address, only the first by name is an inflow gauge" {
+  index = index_of(braid_reaches, [("b", "head", 1), ("Z", "head", 1), ("a", "head", 1)])
+  expect inflows(index, at("head", 1)) == "Z=0:all"
+  expect inflows(index, at("mouth", 0)) == "Z=9:all"
+}
+
+test "a gauge at the top of a reach hides those at the same junction on the reaches above" {
+  index = index_of(braid_reaches, [("l", "long", 0), ("s", "short", 0), ("top", "mouth", 5)])
+  expect inflows(index, at("mouth", 5)) == "top=0:all"
+}
+
+test "an inflow query has to be on the network" {
+  expect braid().inflow(at("nile", 0)) fails :unknown_reach("nile")
+  expect braid().inflow(at("mouth", 5.1)) fails :past_end(at("mouth", 5.1), 5)
+}
+
+test "the longest network that's allowed has inflow gauges" {
+  index = index_of(
+    [("r", "a", "b", 9_223_372_036_854), ("s", "b", "c", 0.775807)],
+    [("top", "r", 9_223_372_036_854)],
+  )
+  expect inflows(index, at("s", 0)) == "top=9223372036854.775807:all"
+}
+
+// Whether water gets from one address to another by some way that passes none of the `barriers`.
+fn gets_past(reaches: [Reach], from: Address, to: Address, barriers: [Address]) -> Bool {
+  low = if from.reach == to.reach { to.offset } else { 0 }
+  if barriers.any(b => b.reach == from.reach and low <= b.offset <= from.offset) { return false }
+  if from.reach == to.reach { return from.offset >= to.offset }
+
+  reaches_below(reaches, from).any(r => gets_past(reaches, at(r.name, r.length), to, barriers))
+}
+
+fn reaches_below(reaches: [Reach], address: Address) -> List<Reach> {
+  here = reaches.first_where(r => r.name == address.reach) else panic("the address is on a reach")
+  reaches.filter(r => r.from == here.to)
+}
+
+fn always_passes(reaches: [Reach], from: Address, point: Address) -> Bool {
+  if from.reach == point.reach { return from.offset >= point.offset }
+
+  below = reaches_below(reaches, from)
+  not below.is_empty() and below.all(r => always_passes(reaches, at(r.name, r.length), point))
+}
+
+// Follows the four steps of README.md, round by round, and tries every route.
+fn inflow_model(
+  reaches: [Reach],
+  gauges: [Gauge],
+  point: Address,
+  within: Distance?,
+) -> List<Inflow> {
+  upstream = model(reaches, gauges, point, within)
+  var there = upstream.filter(
+    f => not upstream.any(
+      other => other.gauge.address == f.gauge.address and other.gauge.name < f.gauge.name
+    )
+  )
+  loop {
+    exposed = there.filter(f => {
+      others = there.filter(other => other != f).map(other => other.gauge.address)
+      gets_past(reaches, f.gauge.address, point, others)
+    })
+
+    left = there.filter(
+      f => not exposed.any(
+        above => above != f and gets_past(reaches, above.gauge.address, f.gauge.address, [])
+      )
+    )
+    if left == there {
+      return exposed.map(f => Inflow {
+        gauge: f.gauge,
+        distance: f.distance,
+        share: if always_passes(reaches, f.gauge.address, point) { :all } else { :part },
+      })
+    }
+
+    there = left
+  }
+}
+
+// Returns a tangle of braids and side channels from j0 up, in which a few reaches are very long.
+fn tangle(edit rng: random.Rng) -> List<Reach> {
+  var reaches: List<Reach> = [Reach { name: "r0", from: "j0", to: "sea", length: 2 }]
+  for from in 1..12 {
+    for _ in 0..=rng.below(2) {
+      to = if rng.below(12) == 0 { "bay" } else { "j{from - 1 - rng.below(min(from, 5))}" }
+      length = Length(if rng.below(8) == 0 { 20 } else { 1 + rng.below(3) })
+      reaches.push(Reach { name: "r{reaches.size}", from: "j{from}", to, length })
+    }
+  }
+
+  reaches
+}
+
+fn some_gauges(edit rng: random.Rng, reaches: [Reach]) -> List<Gauge> {
+  List.filled_by(rng.below(30), n => Gauge {
+    name: "g{rng.below(10)}.{n}",
+    address: any_address(edit rng, reaches),
+  })
+}
+
+test "inflow gauges agree with the model" (seed: u64) {
+  var rng = random.new(seed)
+  reaches = tangle(edit rng)
+  gauges = some_gauges(edit rng, reaches)
+  index = shuffled_index(edit rng, reaches, gauges)
+  for reach in reaches {
+    point = at(reach.name, reach.length)
+    limit = Distance(rng.below(12))
+    expect index.inflow(point) == inflow_model(reaches, gauges, point, none)
+    expect index.inflow(point, limit) == inflow_model(reaches, gauges, point, limit)
+
+    inside = any_address(edit rng, [reach])
+    expect index.inflow(inside, limit) == inflow_model(reaches, gauges, inside, limit)
+  }
 }

@@ -24,6 +24,9 @@ pub data Found { gauge: Gauge, distance: Distance }
 // mouth.
 pub type Share = all | part
 
+// A gauge whose flow can be added to the others' in the same answer.
+pub data Inflow { gauge: Gauge, distance: Distance, share: Share }
+
 // A junction that some reach flows to and none flows from, and the first reach that was added to
 // it.
 pub data DeadEnd { junction: Name, reach: Name }

@@ -1,0 +1,22 @@
+// Where the gauges are along one reach.
+import sorted { SortedMap }
+import ./terms { Distance, Gauge }
+
+// The numbers of one reach's gauges, from its downstream end up, and by name at each offset.
+pub type Placements = SortedMap<(Distance, Text), Size>
+
+pub data Spot { offset: Distance, gauge: Size }
+
+pub fn place(edit placed: Placements, gauge: Gauge, number: Size) {
+  require placed.size < 1 << 48  // A SortedMap panics at this size.
+  claim never panics
+
+  _ = placed.put((gauge.address.offset, gauge.name), number)
+}
+
+// Returns the lowest gauge that's at this offset or above it. Of several, it's the first by name.
+pub fn first_from(placed: Placements, low: Distance) -> Spot? {
+  var entries = placed.iter().at_least((low, ""))
+  entry = try entries.next()
+  Spot { offset: entry.key.0, gauge: entry.value }
+}
