@@ -20,3 +20,8 @@ pub fn first_from(placed: Placements, low: Distance) -> Spot? {
   entry = try entries.next()
   Spot { offset: entry.key.0, gauge: entry.value }
 }
+
+// The same, but without the gauges at this very offset. Offsets are whole millionths.
+pub fn first_above(placed: Placements, offset: Distance) -> Spot? {
+  first_from(placed, try offset.checked_add(0.000001))
+}

@@ -3,7 +3,7 @@ import sorted { SortedMap }
 import ./flow
 import ./inflow
 import ./network { Network }
-import ./placements { Placements, Spot, first_from, place }
+import ./placements { Placements, Spot, first_above, first_from, place }
 import ./search { Stretch, flows, is_beyond, is_within }
 import ./terms
 
@@ -22,6 +22,7 @@ pub type ReachRefusal = terms.ReachRefusal
 pub type BadAddress = terms.BadAddress
 pub type BadMouth = terms.BadMouth
 pub type DuplicateGauge = terms.DuplicateGauge
+pub type UnknownGauge = terms.UnknownGauge
 
 pub type Index {
   network: Network = Network.new(),
@@ -105,6 +106,9 @@ pub fn Index.locate(self, name: Str) -> Address? {
 
   @gauges[try @gauge_numbers.get(name)].address
 }
+
+// Returns the names of all the gauges, in order.
+pub fn Index.gauge_names(self) -> List<Name> { @gauges.map(gauge => gauge.name).sorted() }
 
 // Fails as `upstream` would if the address isn't on the network.
 pub fn Index.check_address(self, address: Address) {
@@ -262,6 +266,14 @@ pub proof fn lists_nothing_below(
 pub fn Index.inflow(self, point: Address, within: Distance? = none) -> List<Inflow> {
   link = @network.link_at(point)
   @inflow_on(link, point.offset, first_from(@placements[link], point.offset), within)
+}
+
+// Returns the gauges whose flows are subtracted from this one's, to get what the river gains above
+// it. They're the inflow gauges of its address, with all the gauges at that address left out.
+pub fn Index.balance(self, name: Str, within: Distance? = none) -> List<Inflow> {
+  point = @locate(name) else fail UnknownGauge { name }
+  link = @network.link_numbers[point.reach]
+  @inflow_on(link, point.offset, first_above(@placements[link], point.offset), within)
 }
 
 // `nearest` is the first gauge that counts on the point's own link. All the water from further up

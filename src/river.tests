@@ -397,6 +397,37 @@ test "the longest network that's allowed has inflow gauges" {
   expect inflows(index, at("s", 0)) == "top=9223372036854.775807:all"
 }
 
+fn balance_of(index: Index, name: Str, within: Distance? = none) -> Text {
+  shown_inflows(index.balance(name, within))
+}
+
+test "a balance leaves out the gauges at its own address, and no others" {
+  index = index_of(
+    braid_reaches,
+    [("b", "mouth", 2), ("a", "mouth", 2), ("next", "mouth", 2.000001), ("top", "mouth", 5)]
+      + [("lip", "long", 0), ("Weir", "head", 1), ("race", "short", 1)],
+  )
+  expect index.gauge_names() == ["Weir", "a", "b", "lip", "next", "race", "top"]
+  expect balance_of(index, each("a", "b")) == "next=0.000001:all"
+  expect balance_of(index, "top") == "lip=0:all race=1:all"
+  expect balance_of(index, "top", within: 0) == "lip=0:all"
+  expect balance_of(index, "lip") == "Weir=8:part" and balance_of(index, "Weir") == ""
+}
+
+test "a balance is refused if there's no such gauge" {
+  expect braid().balance("mouth") fails UnknownGauge { name: "mouth" }
+  expect braid().balance(each("", "M", "m ")) fails UnknownGauge { .. }
+}
+
+test "a gauge at the largest offset has a balance" {
+  index = index_of(
+    [("r", "a", "b", 9_223_372_036_854.775807)],
+    [("top", "r", 9_223_372_036_854.775807), ("foot", "r", 0)],
+  )
+  expect balance_of(index, "top") == ""
+  expect balance_of(index, "foot") == "top=9223372036854.775807:all"
+}
+
 // Whether water gets from one address to another by some way that passes none of the `barriers`.
 fn gets_past(reaches: [Reach], from: Address, to: Address, barriers: [Address]) -> Bool {
   low = if from.reach == to.reach { to.offset } else { 0 }
@@ -488,5 +519,18 @@ test "inflow gauges agree with the model" (seed: u64) {
 
     inside = any_address(edit rng, [reach])
     expect index.inflow(inside, limit) == inflow_model(reaches, gauges, inside, limit)
+  }
+}
+
+test "balances agree with the model" (seed: u64) {
+  var rng = random.new(seed)
+  reaches = tangle(edit rng)
+  gauges = some_gauges(edit rng, reaches)
+  index = shuffled_index(edit rng, reaches, gauges)
+  for gauge in gauges {
+    others = gauges.filter(other => other.address != gauge.address)
+    limit = Distance(rng.below(12))
+    expect index.balance(gauge.name) == inflow_model(reaches, others, gauge.address, none)
+    expect index.balance(gauge.name, limit) == inflow_model(reaches, others, gauge.address, limit)
   }
 }

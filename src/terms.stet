@@ -78,5 +78,11 @@ pub DuplicateGauge is Shown {
   fn text(self) -> Text { "there's already a gauge named {@name}" }
 }
 
+pub data UnknownGauge { name: Text }
+
+pub UnknownGauge is Shown {
+  fn text(self) -> Text { "there's no gauge named {@name}" }
+}
+
 // Returns a distance with no zeros at the end of its fraction, as in 12.5.
 pub fn shown(distance: Span) -> Text { distance.text().without_trailing_zeros() }
