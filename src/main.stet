@@ -25,13 +25,46 @@ Options is cli.Cli {
 type Command =
   // list the gauges above a point, nearest first
   | upstream(reach: Name, offset: GivenDistance, Limit)
-  | batch(queries: cli.File)  // answer a CSV with the columns query, reach, offset and within
+  // list the gauges above a point whose flows can be added up
+  | inflow(reach: Name, offset: GivenDistance, Limit)
+  // answer a CSV with the columns query, reach, offset and within
+  | batch(queries: cli.File, Batch)
 
 data Limit {
   within: GivenDistance?,  // leave out gauges that are further than this along the water
 }
 
 Limit is cli.Cli { within as "--within N" }
+
+data Batch {
+  inflow: Bool,  // list only the gauges whose flows can be added up
+}
+
+Batch is cli.Cli
+
+// The two things that can be asked about a point.
+type Question = upstream | inflow
+
+fn Question.columns(self) -> List<Text> {
+  match self {
+    :upstream => tables.found_columns
+    :inflow => tables.inflow_columns
+  }
+}
+
+// Passes the cells of each row of the answer to `write`.
+fn Question.answer(
+  self,
+  index: Index,
+  point: Address,
+  within: Distance?,
+  write: fn(take List<Text>),
+) {
+  match self {
+    :upstream => for item in index.upstream(point, within) { write(tables.found_cells(item)) }
+    :inflow => for item in index.inflow(point, within) { write(tables.inflow_cells(item)) }
+  }
+}
 
 // The index refused a file or a query. Each message is printed on a line of its own.
 data Refused { messages: List<Text> }
@@ -57,24 +90,27 @@ fn read_table<T: Owned>(file: cli.File, parse: fn(Str) -> T fails tables.BadTabl
   parse(text) catch e { fail Refused { messages: ["{file.text()}: {e}"] } }
 }
 
-fn print_upstream(index: Index, point: Address, within: Distance?) {
-  found = index.upstream(point, within) catch e { fail Refused { messages: ["{e}"] } }
+fn print_answer(index: Index, question: Question, point: Address, within: Distance?) {
   var writer = csv.Writer.for_programs(',', line_ending: :lf)
-  writer.write_row(tables.found_columns)
-  for item in found { writer.write_row(tables.found_cells(item)) }
+  writer.write_row(question.columns())
+  question.answer(index, point, within, cells => writer.write_row(cells)) catch e {
+    fail Refused { messages: ["{e}"] }
+  }
+
   io.with_stdout(add => add(writer.take_text()))
 }
 
-fn print_batch(index: Index, file: cli.File) {
+fn print_batch(index: Index, question: Question, file: cli.File) {
   queries = read_table(file, text => tables.read_queries(index, text))
   var writer = csv.Writer.for_programs(',', line_ending: :lf)
   io.with_stdout(add => {
-    writer.write_row(["query"] + tables.found_columns)
+    writer.write_row(["query"] + question.columns())
     add(writer.take_text())
     for query in queries {
-      found = index.upstream(query.point, query.within) catch _ { panic("its point was checked") }
-      for item in found {
-        writer.write_row([Text(query.name)] + tables.found_cells(item))
+      question.answer(index, query.point, query.within, cells => {
+        writer.write_row([Text(query.name)] + cells)
+      }) catch _ {
+        panic("its point was checked")
       }
 
       add(writer.take_text())
@@ -86,8 +122,11 @@ fn run(options: Options) {
   index = load(options)
   match options.command {
     :upstream(reach, offset, limit) =>
-      print_upstream(index, Address { reach, offset: offset.value }, limit.within?.value)
-    :batch(queries) => print_batch(index, queries)
+      print_answer(index, :upstream, Address { reach, offset: offset.value }, limit.within?.value)
+    :inflow(reach, offset, limit) =>
+      print_answer(index, :inflow, Address { reach, offset: offset.value }, limit.within?.value)
+    :batch(queries, batch) =>
+      print_batch(index, if batch.inflow { :inflow } else { :upstream }, queries)
   }
 }
 

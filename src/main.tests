@@ -282,3 +282,111 @@ test "a list is accepted exactly when it has every dead end" (seed: u64) with sc
     expect run_command("{with_mouths} upstream mouth 0") == expected
   })
 }
+
+const inflow_header = "gauge,reach,offset,distance,share\n"
+
+// Writes a table, whose rows are given with spaces between them.
+fn write_table(file: Str, header: Str, rows: Str) {
+  scenarios.write_file(file, "{header}\n{rows.replace(" ", "\n")}\n")
+}
+
+fn write_reaches(rows: Str) { write_table("reaches.csv", "reach,from,to,length", rows) }
+fn write_gauges(rows: Str) { write_table("gauges.csv", "gauge,reach,offset", rows) }
+fn write_queries(rows: Str) { write_table("q.csv", "query,reach,offset,within", rows) }
+
+test "inflow lists the first gauge up each tributary, once its offset is rounded" with scenarios {
+  with_tool(() => {
+    write_reaches("upper,spring,fork,10 brook,bog,fork,4 lower,fork,sea,5")
+    write_gauges("top,upper,8 spare,upper,2 ford,brook,2 dam,upper,2.0000004 quay,lower,0.5")
+    expect run_command("{both_files} inflow lower 1")
+      == CommandResult { stdout: inflow_header + "dam,upper,2,6,all\nford,brook,2,6,all\n" }
+    expect run_command("{both_files} inflow lower 1 --within 5.9999994")
+      == CommandResult { stdout: inflow_header }
+  })
+}
+
+test "batch --inflow answers each row as inflow would" with scenarios {
+  with_tool(() => {
+    write_gauges("weir,head,1 mill,long,6 bridge,mouth,2.5")
+    write_queries("sea,mouth,0, at,mouth,2.5, town,mouth,3, dry,head,2, ford,long,5, cut,short,3,")
+    expect run_command("{both_files} batch q.csv --inflow") == CommandResult {
+      stdout: """
+        query,gauge,reach,offset,distance,share
+        sea,bridge,mouth,2.5,2.5,all
+        at,bridge,mouth,2.5,0,all
+        town,weir,head,1,6,all
+        ford,mill,long,6,1,all
+        cut,weir,head,1,1,part
+
+        """,
+    }
+  })
+}
+
+test "inflow lists the gauges in a braid if every channel has one" with scenarios {
+  with_tool(() => {
+    write_gauges("weir,head,1 mill,long,6 race,short,1")
+    expect run_command("{both_files} inflow mouth 0")
+      == CommandResult { stdout: inflow_header + "race,short,1,6,all\nmill,long,6,11,all\n" }
+  })
+}
+
+test "setting one gauge aside can expose another, which sets a third aside" with scenarios {
+  with_tool(() => {
+    write_reaches(
+      "head,spring,split,10 short,split,join,3 long1,split,mid,3 long2,mid,join,4 "
+        + "creek,tarn,gap,2 feed,gap,mid,1 ditch1,gap,bend,2 ditch2,bend,join,4 "
+        + "rill,moor,bend,3 mouth,join,sea,5"
+    )
+    write_gauges("weir,head,1 mill,long2,2 pool,creek,1 sluice,ditch2,1 peat,rill,2")
+    expect run_command("{both_files} inflow mouth 0") == CommandResult {
+      stdout: inflow_header + "weir,head,1,9,all\npeat,rill,2,11,all\npool,creek,1,11,all\n",
+    }
+  })
+}
+
+test "a gauge within the limit sets others aside by a way that strays beyond it" with scenarios {
+  with_tool(() => {
+    write_reaches(
+      "head,spring,split,10 short,split,join,3 long1,split,mid,3 long2,mid,join,40 mouth,join,sea,5"
+    )
+    write_gauges("weir,head,1 mill,long2,1")
+    write_queries("wide,mouth,0,9 tight,mouth,0,8.999999 none,mouth,0,5")
+    expect run_command("{both_files} batch q.csv --inflow") == CommandResult {
+      stdout: "query,{inflow_header}wide,weir,head,1,9,all\ntight,mill,long2,1,6,all\n",
+    }
+  })
+}
+
+test "a gauge's share is part if its water can leave by another mouth" with scenarios {
+  with_tool(() => {
+    write_reaches(
+      "head,spring,split,10 long,split,join,7 short,split,join,3 mouth,join,bar,5 "
+        + "arm,join,bay,2 creek,bog,bar,4 outlet,bar,sea,1"
+    )
+    write_gauges("weir,head,1 pool,creek,3 lock,arm,1")
+    write_table("m.csv", "junction", "sea bay")
+    expect run_command("{with_mouths} inflow outlet 0 --within 10")
+      == CommandResult { stdout: inflow_header + "pool,creek,3,4,all\nweir,head,1,10,part\n" }
+    write_table("m.csv", "junction", "sea")
+    expect run_command("{with_mouths} inflow outlet 0") == unlisted([("bay", "arm")])
+  })
+}
+
+test "inflow queries are refused as upstream ones are" with scenarios {
+  with_tool(() => {
+    for point in ["nile 0", "mouth 5.1"] {
+      result = run_command("{both_files} inflow {point}")
+      expect result.exit_code == 1 and result == run_command("{both_files} upstream {point}")
+    }
+
+    for query in ["mouth", "mouth -1", "mouth 0 --within -1", "mouth 0 --inflow"] {
+      result = run_command("{both_files} inflow {query}")
+      expect result.exit_code == 2 and result.stdout == ""
+    }
+
+    write_queries("a,mouth,0, b,nile,0,")
+    expect run_command("{both_files} batch q.csv --inflow")
+      == refused("q.csv: line 3: there's no reach named nile")
+  })
+}

@@ -1,7 +1,7 @@
 // The command's CSV tables. On reading, columns are found by name, and any others are ignored.
 import csv
 import ./numbers { GivenDistance, GivenLength }
-import ./river { Address, Distance, Found, Gauge, Index, Name, Reach }
+import ./river { Address, Distance, Found, Gauge, Index, Inflow, Name, Reach }
 import ./terms { shown }
 
 data ReachRow is csv.Csv { reach: Name, from: Name, to: Name, length: GivenLength }
@@ -60,6 +60,12 @@ pub const found_columns: List<Text> = ["gauge", "reach", "offset", "distance"]
 pub fn found_cells(found: Found) -> List<Text> {
   address = found.gauge.address
   [found.gauge.name, address.reach, shown(address.offset), shown(found.distance)]
+}
+
+pub const inflow_columns: List<Text> = found_columns + ["share"]
+
+pub fn inflow_cells(inflow: Inflow) -> List<Text> {
+  found_cells(Found { gauge: inflow.gauge, distance: inflow.distance }) + [Text(inflow.share.name)]
 }
 
 fn each_row<Row: csv.Csv + Owned, E: Shown>(text: Str, handle: fn(Row) fails E) fails BadTable {
