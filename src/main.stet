@@ -29,6 +29,8 @@ type Command =
   | inflow(reach: Name, offset: GivenDistance, Limit)
   // answer a CSV with the columns query, reach, offset and within
   | batch(queries: cli.File, Batch)
+  // list what to subtract from each gauge's flow, to get what the river gains above it
+  | balance(Limit)
 
 data Limit {
   within: GivenDistance?,  // leave out gauges that are further than this along the water
@@ -118,6 +120,19 @@ fn print_batch(index: Index, question: Question, file: cli.File) {
   })
 }
 
+fn print_balance(index: Index, within: Distance?) {
+  var writer = csv.Writer.for_programs(',', line_ending: :lf)
+  io.with_stdout(add => {
+    writer.write_row(["query"] + tables.inflow_columns)
+    add(writer.take_text())
+    for name in index.gauge_names() {
+      found = index.balance(name, within) catch _ { panic("the index gave the name") }
+      for item in found { writer.write_row([Text(name)] + tables.inflow_cells(item)) }
+      add(writer.take_text())
+    }
+  })
+}
+
 fn run(options: Options) {
   index = load(options)
   match options.command {
@@ -127,6 +142,7 @@ fn run(options: Options) {
       print_answer(index, :inflow, Address { reach, offset: offset.value }, limit.within?.value)
     :batch(queries, batch) =>
       print_batch(index, if batch.inflow { :inflow } else { :upstream }, queries)
+    :balance(limit) => print_balance(index, limit.within?.value)
   }
 }
 

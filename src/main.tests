@@ -390,3 +390,54 @@ test "inflow queries are refused as upstream ones are" with scenarios {
       == refused("q.csv: line 3: there's no reach named nile")
   })
 }
+
+const balanced_gauges =
+  "weir,head,1 mill,long,6 bridge,mouth,2.5 backup,mouth,2.5 lip,long,0 quay,mouth,0"
+
+test "balance lists the inflow gauges above each gauge, in order of name" with scenarios {
+  with_tool(() => {
+    write_gauges(balanced_gauges)
+    expect run_command("{both_files} balance") == CommandResult {
+      stdout: """
+        query,gauge,reach,offset,distance,share
+        backup,weir,head,1,6.5,all
+        bridge,weir,head,1,6.5,all
+        lip,mill,long,6,6,all
+        mill,weir,head,1,2,part
+        quay,backup,mouth,2.5,2.5,all
+
+        """,
+    }
+  })
+}
+
+test "a balance's limit is rounded, and measured from each gauge" with scenarios {
+  with_tool(() => {
+    write_gauges(balanced_gauges)
+    limit = each("5", "2.4999995")
+    expect run_command("{both_files} balance --within {limit}") == CommandResult {
+      stdout: """
+        query,gauge,reach,offset,distance,share
+        backup,lip,long,0,2.5,all
+        bridge,lip,long,0,2.5,all
+        mill,weir,head,1,2,part
+        quay,backup,mouth,2.5,2.5,all
+
+        """,
+    }
+  })
+}
+
+test "balance prints just its header with no gauges, and nothing if it's refused" with scenarios {
+  with_tool(() => {
+    write_gauges("")
+    expect run_command("{both_files} balance") == CommandResult { stdout: "query,{inflow_header}" }
+    write_gauges("weir,head,1 lost,nile,0")
+    expect run_command("{both_files} balance")
+      == refused("gauges.csv: line 3: there's no reach named nile")
+    write_table("m.csv", "junction", "")
+    expect run_command("{with_mouths} balance") == unlisted([("sea", "mouth")])
+    result = run_command("{both_files} balance --within -1")
+    expect result.exit_code == 2 and result.stdout == ""
+  })
+}
