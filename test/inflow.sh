@@ -1,0 +1,106 @@
+#!/bin/sh
+# Runs inflow queries and balances on large networks. Each run takes a second or two, and would take
+# many minutes if it were quadratic.
+set -eu
+export LC_ALL=C
+
+n=100000
+river() { timeout 60 "$PROGRAM" --reaches reaches.csv --gauges gauges.csv "$@"; }
+
+# Runs an awk program that describes a network by calling `reach` and `gauge`.
+network() {
+  awk -v n=$n '
+    function reach(name, from, to, size) { print name "," from "," to "," size > "reaches.csv" }
+    function gauge(name, on, offset) { print name "," on "," offset > "gauges.csv" }
+    BEGIN { reach("reach", "from", "to", "length"); gauge("gauge", "reach", "offset"); '"$1"' }'
+}
+
+# Runs an awk program that prints the rows of an answer, and sorts them by the keys that follow.
+rows() {
+  program=$1
+  shift
+  awk -v n=$n -v OFS=, "BEGIN { $program }" | sort -t, "$@"
+}
+
+# The same, in the order of a balance.
+balance_rows() { rows "$1" -k1,1 -k5,5n -k2,2; }
+
+# Takes the command's arguments, and reads the rows that it should print.
+expect_rows() { cat > expected; river "$@" > out; tail -n +2 out | cmp expected -; }
+
+reorder_reaches() {
+  awk -v stride="$1" 'NR == 1 { print; next } { row[count++] = $0 }
+    END { for (k = 0; k < count; k++) print row[(k * stride) % count] }' reaches.csv > reordered
+  mv reordered reaches.csv
+}
+
+echo "a chain of braids, with a gauge on every reach"
+chain='for (i = 0; i < n; i++) {
+  reach("main" i, "j" (i + 1), "j" i, 9); gauge("m" i, "main" i, 8)
+  reach("upper" i, "j" (i + 1), "side" i, 2); gauge("u" i, "upper" i, 1)
+  reach("lower" i, "side" i, "j" i, 2); gauge("l" i, "lower" i, 1)
+}'
+balance_rows 'for (i = 0; i < n; i++) {
+  print "l" i, "u" i, "upper" i, 1, 2, "all"
+  if (i > 0) for (k = 0; k < 2; k++) {
+    print (k ? "m" : "u") (i - 1), "l" i, "lower" i, 1, 2, "part"
+    print (k ? "m" : "u") (i - 1), "m" i, "main" i, 8, 9, "part"
+  }
+}' > whole
+for stride in 1 $((3 * n - 1)) 104729; do
+  network "$chain"
+  reorder_reaches $stride
+  expect_rows balance < whole
+  # With this limit, the main channels have no gauge, and are open all the way up.
+  awk -F, '$5 <= 2' whole | expect_rows balance --within 2
+done
+expect_rows balance --within 1e9 < whole
+expect_rows balance --within 1 < /dev/null
+
+echo "a chain of braids, in each of which one channel has no gauge"
+network 'for (i = 0; i < n; i++) {
+  reach("left" i, "j" (i + 1), "j" i, 1); gauge("g" i, "left" i, 1)
+  reach("right" i, "j" (i + 1), "j" i, 2)
+}
+reach("mouth", "j0", "sea", 1)'
+echo "g$((n - 1)),left$((n - 1)),1,$((n + 1)),all" | expect_rows inflow mouth 0
+echo "g49,left49,1,51,all" | expect_rows inflow mouth 0 --within 51
+
+# Each spring feeds two ditches. Setting one ditch's gauge aside exposes the next spring's.
+echo "a round of setting aside for each gauge"
+network 'for (i = 0; i < n; i++) {
+  reach("spring" i, "top" i, "fork" i, 1); gauge("s" i, "spring" i, 1)
+  reach("left" i, "fork" i, "bend" i, 1); reach("right" i, "fork" i, "bend" (i + 1), 1)
+  reach("ditch" (i + 1), "bend" (i + 1), "join", 1); gauge("d" i, "ditch" (i + 1), 1)
+}
+reach("ditch0", "bend0", "join", 1); reach("mouth", "join", "sea", 1)'
+rows 'for (i = 0; i < n; i++) print "s" i, "spring" i, 1, 4, "all"' -k1,1 | expect_rows inflow mouth 0
+
+# The creeks are listed first, so in rank they're all beside the top of the river.
+echo "a river with a braided creek at every junction"
+network 'for (i = 0; i < n; i++) {
+  reach("head" i, "bog" i, "split" i, 1); gauge("h" i, "head" i, 1)
+  reach("left" i, "split" i, "bend" i, 1); reach("right" i, "split" i, "fork" i, 1)
+  reach("back" i, "bend" i, "fork" i, 1); gauge("b" i, "back" i, 1)
+}
+for (i = 0; i < n; i++) { reach("r" i, "j" i, "j" (i + 1), 10); gauge("g" i, "r" i, 10) }
+for (i = 0; i < n; i++) reach("creek" i, "fork" i, "j" i, 1)'
+balance_rows 'for (i = 0; i < n; i++) {
+  print "b" i, "h" i, "head" i, 1, 2, "part"
+  print "g" i, "h" i, "head" i, 1, 3, "all"
+  if (i > 0) print "g" i, "g" (i - 1), "r" (i - 1), 10, 10, "all"
+}' > whole
+expect_rows balance < whole
+awk -F, '$5 <= 5' whole | expect_rows balance --within 5
+
+echo "a lake with many outlets, and many gauges at each of two addresses on its inlet"
+network 'reach("inlet", "spring", "lake", 3)
+for (i = 0; i < n; i++) {
+  gauge("high" (n - 1 - i), "inlet", 2); gauge("low" (n - 1 - i), "inlet", 1)
+  reach("sluice" i, "lake", "gate" i, 1); reach("canal" i, "gate" i, "sea", 1)
+  gauge("c" i, "canal" i, 0)
+}'
+balance_rows 'for (i = 0; i < n; i++) {
+  print "c" i, "low0", "inlet", 1, 3, "part"
+  print "low" i, "high0", "inlet", 2, 1, "all"
+}' | expect_rows balance
