@@ -11,7 +11,7 @@
 import ./network { Network }
 import ./placements { Placements, first_from }
 import ./search { is_within }
-import ./survey { Survey }
+import ./survey { Scope, Survey }
 import ./terms { Distance, Share }
 
 // The lowest gauge on a link, by its number.
@@ -25,18 +25,15 @@ type Choice {
   exposed: List<Exposed> = [],
 }
 
-// Returns the inflow gauges of a point on the link `outlet`, given that none is on that link, and
-// that its top is `base` from the point.
-pub fn choose(
-  network: Network,
-  placements: [Placements],
-  outlet: Size,
-  base: Distance,
-  within: Distance?,
-) -> List<Exposed> {
-  var survey = Survey.new(network, outlet, base, within)
-  var choice = Choice { to_open: [network.links[outlet].from] }
+// Returns the inflow gauges of a point, given that none is on its own link.
+pub fn choose(network: Network, placements: [Placements], scope: Scope) -> List<Exposed> {
+  proved require scope.is_in(network)
+
+  var survey = Survey.new(network, scope)
+  var choice = Choice { to_open: [network.links[scope.outlet].from] }
   loop {
+    invariant survey.is_sound(network)
+
     if choice.to_shade.pop() is some(at) {
       choice.shade(network, survey, at)
     } else if choice.to_open.pop() is some(at) {
@@ -56,7 +53,7 @@ fn Choice.open_up(edit self, network: Network, placements: [Placements], survey:
   place = survey.done.get(at) else return
   for link in network.junctions[at].inflows {
     if first_from(placements[link], 0) is some(spot)
-        and is_within(place.distance + spot.offset, survey.within) {
+        and is_within(place.distance + spot.offset, survey.scope.within) {
       distance = place.distance + spot.offset
       @exposed.push(Exposed { link, gauge: spot.gauge, distance, share: place.share })
       @to_shade.push(at)

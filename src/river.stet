@@ -5,6 +5,7 @@ import ./inflow
 import ./network { Network }
 import ./placements { Placements, Spot, first_above, first_from, place }
 import ./search { Stretch, flows, is_beyond, is_within }
+import ./survey { Scope }
 import ./terms
 
 pub type Name = terms.Name
@@ -291,8 +292,8 @@ fn Index.inflow_on(
     return [Inflow { gauge: @gauges[spot.gauge], distance, share: :all }]
   }
 
-  base = @network.links[link].length - offset
-  var found = inflow.choose(@network, @placements, link, base, within)
+  scope = Scope { outlet: link, base: @network.links[link].length - offset, within }
+  var found = inflow.choose(@network, @placements, scope)
     .map(item => Inflow { gauge: @gauges[item.gauge], distance: item.distance, share: item.share })
   found.sort_by(item => (item.distance, item.gauge.name[..]))
   found

@@ -21,7 +21,7 @@ pub spec fn is_beyond(distance: Span, within: Distance?) -> Bool {
 pub spec fn route_length(route: [Link]) -> Span { route.sum(link => link.length) }
 
 // Unlike a List, this can be of any size, so a claim about every Route leaves none out.
-spec data Route { links: List<Link> }
+pub spec data Route { links: List<Link> }
 
 // Whether some route from one junction to another has just this length.
 pub spec fn has_route(links: [Link], from: Int, to: Int, length: Span) -> Bool {
@@ -285,7 +285,7 @@ fn expand(
 }
 
 // Whether `base` and the length of any route to `start` add up to a Distance.
-spec fn leaves_room(links: [Link], start: Size, base: Span) -> Bool {
+pub spec fn leaves_room(links: [Link], start: Size, base: Span) -> Bool {
   every at: Size {
     every length: Sum {
       if has_route(links, at, start, length.value) {
@@ -296,7 +296,7 @@ spec fn leaves_room(links: [Link], start: Size, base: Span) -> Bool {
 }
 
 // Unlike a Span, this can be of any size.
-spec data Sum { value: Span }
+pub spec data Sum { value: Span }
 
 // Whether each distance is within the limit, and comes from a route to `start`.
 spec fn are_real(

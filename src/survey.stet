@@ -3,9 +3,13 @@
 //
 // Those are known once every junction between it and the point is done. The survey never goes
 // downstream, so it pays only for reaches above the point.
+part proofs/survey
+
+import ./drainage { can_miss, leads }
+import ./flow { Link, is_route }
 import ./network { Network }
-import ./search { is_within }
-import ./terms { Distance, Share }
+import ./search { Route, Sum, has_route, is_beyond, is_within, leaves_room, route_length }
+import ./terms { Distance, Share, Span }
 
 // `ways` has the links from a junction that lead to the survey's first one.
 pub data Place { distance: Distance, ways: List<Size>, share: Share }
@@ -17,9 +21,28 @@ data Ranked { junction: Size, rank: Int }
 
 fn is_further_down(a: Ranked, b: Ranked) -> Bool { a.rank > b.rank }
 
+// What a survey is of. The point is on the link `outlet`, whose top is `base` from it.
+pub data Scope { outlet: Size, base: Distance, within: Distance? }
+
+pub spec fn Scope.is_in(self, network: Network) -> Bool {
+  @outlet < network.links.size and @base <= network.links[@outlet].length
+}
+
+// The junction at the top of the outlet.
+pub spec fn Scope.top(self, network: Network) -> Int { network.links.get(@outlet)?.from else 0 }
+
+// Whether water from a junction can travel just this far to the point.
+pub spec fn Scope.has_way(self, network: Network, at: Int, distance: Span) -> Bool {
+  has_route(network.links, at, @top(network), distance - @base)
+}
+
+pub spec fn Scope.is_share_of(self, network: Network, at: Int, share: Share) -> Bool {
+  network.links.get(@outlet) is some(outlet)
+    and (share is :part) == can_miss(network.links, at, outlet)
+}
+
 pub type Survey {
-  pub readonly outlet: Size,  // The link that the point is on.
-  pub readonly within: Distance?,
+  pub readonly scope: Scope,
   pub readonly done: Map<Size, Place> = Map(),
   waiting: Map<Size, Waiting> = Map(),
   near: Set<Size> = Set(),  // The waiting junctions that are within the limit.
@@ -28,10 +51,19 @@ pub type Survey {
   ready: Deque<Size> = Deque(),
 }
 
-// Starts from the top of the link `outlet`, which is `base` from the point.
-pub fn Survey.new(network: Network, outlet: Size, base: Distance, within: Distance?) -> Survey {
-  var survey = Survey { outlet, within }
-  survey.arrive(network, network.links[outlet].from, base)
+// Whether every junction within the limit is done.
+pub fn Survey.is_complete(self) -> Bool { @near.is_empty() }
+
+pub fn Survey.new(network: Network, scope: Scope) -> Survey {
+  proved require scope.is_in(network)
+  claim terminates
+  claim never panics
+  claim result.scope == scope, result.is_sound(network)
+
+  var survey = Survey { scope }
+  top = network.links[scope.outlet].from
+  proof search.has_this_route(network.links, Route { links: [] }, top, top)
+  survey.arrive(network, top, scope.base)
   survey
 }
 
@@ -41,11 +73,60 @@ pub fn Survey.new(network: Network, outlet: Size, base: Distance, within: Distan
 // are never ready, since water leaves them for another mouth. But going by rank alone could climb a
 // whole river to get to the next junction on its tributary. So the two take turns.
 pub fn Survey.extend_to(edit self, network: Network, at: Size) {
-  if @is_ready(network, at) { @finish(network, at) }
-  while not @done.has(at) and not @near.is_empty() {
-    next = @by_rank.pop(is_further_down) else panic("each waiting junction is queued by rank")
-    if @waiting.has(next.junction) { @finish(network, next.junction) }
-    if @ready.pop_front() is some(ready) and @is_ready(network, ready) { @finish(network, ready) }
+  proved require @is_sound(network)
+  claim terminates
+  claim never panics
+  claim @is_sound(network), @extends(old self)
+  claim @done.has(at) or @is_complete()
+  claim if (old self).is_complete() { identical(self, old self) }
+
+  @finish_if_ready(network, at)
+  proof pigeonhole_in_range(@done.keys(), junction => junction, 0, network.junctions.size)
+  while not @done.has(at) and not @is_complete() {
+    invariant @is_sound(network) and @extends(old self) and @done.size <= network.junctions.size
+    invariant if (old self).is_complete() { identical(self, old self) }
+    decreases (network.junctions.size - @done.size, @by_rank.size)
+
+    @finish_next_by_rank(network)
+    if @ready.pop_front() is some(next) { @finish_if_ready(network, next) }
+    proof pigeonhole_in_range(@done.keys(), junction => junction, 0, network.junctions.size)
+  }
+}
+
+// Whether this has kept all that an earlier state of the survey had done.
+pub spec fn Survey.extends(self, earlier: Survey) -> Bool {
+  @scope == earlier.scope and every at, place in earlier.done { @done.get(at) == place }
+}
+
+fn Survey.finish_next_by_rank(edit self, network: Network) {
+  proved require @is_sound(network), not @is_complete()
+  claim terminates
+  claim never panics
+  claim @is_sound(network), @extends(old self)
+  claim @done.size > old @done.size
+    or (@done.size == old @done.size and @by_rank.size < old @by_rank.size)
+
+  prove @waiting.has(@near.keys()[0])
+  next = @by_rank.peek() else panic("each waiting junction is queued by rank")
+  if @waiting.has(next.junction) {
+    proof lowest_is_clear(network, self, next.junction)
+    @finish(network, next.junction)
+  } else {
+    @by_rank.pop(is_further_down)
+  }
+}
+
+fn Survey.finish_if_ready(edit self, network: Network, at: Size) {
+  proved require @is_sound(network)
+  claim terminates
+  claim never panics
+  claim @is_sound(network), @extends(old self)
+  claim @done.size > old @done.size or identical(self, old self)
+  claim if (old self).is_complete() { identical(self, old self) }
+
+  if @is_ready(network, at) {
+    proof pigeonhole(@waiting[at].ways, n => n, network.junctions[at].outflows)
+    @finish(network, at)
   }
 }
 
@@ -56,18 +137,110 @@ fn Survey.is_ready(self, network: Network, at: Size) -> Bool {
 
 // Marks a waiting junction as done, and goes up each link that ends there.
 fn Survey.finish(edit self, network: Network, at: Size) {
-  Waiting { distance, ways } = @waiting.swap_remove(at) else panic("the junction is waiting")
-  _ = @near.swap_remove(at)
-  @done[at] = Place { distance, ways, share: @share_at(network, at) }
-  for inflow in network.junctions[at].inflows {
-    link = network.links[inflow]
-    @arrive(network, link.from, distance + link.length)
-    @waiting[link.from].ways.push(inflow)
-    if @is_ready(network, link.from) { @ready.push_back(link.from) }
+  proved require @is_sound(network), @waiting.has(at), @is_clear_below(network, at)
+  claim terminates
+  claim never panics
+  claim @is_sound(network), @extends(old self), @done.size > old @done.size
+
+  distance = @mark_done(network, at)
+  inflows = network.junctions[at].inflows
+  for count, inflow in inflows {
+    invariant @is_orderly(network) and @extends(old self) and @done.size > old @done.size
+    invariant @done.get(at)?.distance == distance and @has_started(network)
+    invariant every n, link in network.links { link.to == at or @has_followed(n, link) }
+    invariant every n in inflows[..count] { @has_followed(n, network.links[n]) }
+    invariant every n in inflows[count..] { not @lists_way(n) }
+    invariant every n in inflows { not @done.has(network.links[n].from) }
+
+    @go_up(network, inflow, distance)
   }
 }
 
+fn Survey.mark_done(edit self, network: Network, at: Size) -> Distance {
+  proved require @is_sound(network), @waiting.has(at), @is_clear_below(network, at)
+  claim terminates
+  claim never panics
+  claim @is_orderly(network), @has_started(network), @extends(old self), @done.size > old @done.size
+  claim @done.get(at)?.distance == result
+  claim every n, link in network.links {
+    if link.to == at {
+      not @lists_way(n) and not @done.has(link.from)
+    } else {
+      @has_followed(n, link)
+    }
+  }
+
+  proof drainage.measured_route_leads(
+    network.links,
+    at,
+    @scope.top(network),
+    @waiting[at].distance - @scope.base,
+  )
+  share = @share_at(network, at)
+  Waiting { distance, ways } = @waiting.swap_remove(at) else panic("the junction is waiting")
+  _ = @near.swap_remove(at)
+  @done[at] = Place { distance, ways, share }
+  distance
+}
+
+// This stops at the first outflow that strays, so it doesn't pay for a lake's other outlets.
+fn Survey.share_at(self, network: Network, at: Size) -> Share {
+  proved require @is_sound(network), @waiting.has(at), @is_clear_below(network, at)
+  claim terminates
+  claim never panics
+  claim @scope.is_share_of(network, at, result)
+
+  proof share_follows_outflows(network, self, at)
+  is_whole = network.junctions[at].outflows.all(
+    n => n == @scope.outlet or @done.get(network.links[n].to)?.share is some(:all)
+  )
+  if is_whole { :all } else { :part }
+}
+
+// Goes up a link, whose downstream end is done and is at `distance`.
+fn Survey.go_up(edit self, network: Network, inflow: Size, distance: Distance) {
+  proved require @is_orderly(network), @has_started(network), not @lists_way(inflow)
+  proved require inflow < network.links.size, not @done.has(network.links[inflow].from)
+  proved require @done.get(network.links[inflow].to)?.distance == distance
+  claim terminates
+  claim never panics
+  claim @is_orderly(network),
+    @has_started(network),
+    @scope == old @scope,
+    identical(@done, old @done)
+  claim every n, link in network.links {
+    if n == inflow or (old self).has_followed(n, link) { @has_followed(n, link) }
+  }
+
+  claim every n: Size {
+    if n != inflow and @lists_way(n) { (old self).lists_way(n) }
+  }
+
+  link = network.links[inflow]
+  proof goes_further(network, @scope, link, distance)
+  @arrive(network, link.from, distance + link.length)
+  @waiting[link.from].ways.push(inflow)
+  if @is_ready(network, link.from) { @ready.push_back(link.from) }
+}
+
 fn Survey.arrive(edit self, network: Network, at: Size, distance: Distance) {
+  proved require @is_orderly(network), at < network.junctions.size, not @done.has(at)
+  proved require @scope.has_way(network, at, distance)
+  claim terminates
+  claim never panics
+  claim @is_orderly(network), @scope == old @scope, identical(@done, old @done)
+  claim @waiting.get(at) is some(known)
+    and known.distance <= distance
+    and if (old @waiting).get(at) is some(before) {
+      known.distance <= before.distance and known.ways == before.ways
+    } else {
+      known.ways.is_empty()
+    }
+
+  claim every other: Size {
+    other == at or @waiting.get(other) == (old @waiting).get(other)
+  }
+
   if edit @waiting.get(at) is some(known) {
     known.distance = min(known.distance, distance)
   } else {
@@ -75,13 +248,67 @@ fn Survey.arrive(edit self, network: Network, at: Size, distance: Distance) {
     @by_rank.push(Ranked { junction: at, rank: network.junctions[at].rank }, is_further_down)
   }
 
-  if is_within(distance, @within) { _ = @near.add(at) }
+  if is_within(distance, @scope.within) { _ = @near.add(at) }
 }
 
-// This stops at the first outflow that strays, so it doesn't pay for a lake's other outlets.
-fn Survey.share_at(self, network: Network, at: Size) -> Share {
-  is_whole = network.junctions[at].outflows.all(
-    n => n == @outlet or @done.get(network.links[n].to)?.share == Share.all
-  )
-  if is_whole { :all } else { :part }
+pub spec fn Survey.is_sound(self, network: Network) -> Bool {
+  @is_orderly(network)
+    and @has_started(network)
+    and every n, link in network.links { @has_followed(n, link) }
+}
+
+// Whether the survey has found all that it should of the junctions that are done.
+pub spec fn Survey.is_true(self, network: Network) -> Bool {
+  @scope.is_in(network)
+    and (every at, place in @done {
+      at < network.junctions.size
+        and @scope.has_way(network, at, place.distance)
+        and @scope.is_share_of(network, at, place.share)
+        and @are_ways(network, at, place.ways)
+    })
+    and every n, link in network.links {
+      if @done.get(link.from) is some(place)
+          and leads(network.links, link.to, @scope.top(network)) {
+        place.ways.has(n)
+      }
+    }
+}
+
+pub proof fn tells_the_truth(network: Network, survey: Survey) {
+  require survey.is_sound(network)
+  claim survey.is_true(network)
+}
+
+// A junction that's done has its shortest distance, and a complete survey has left out only those
+// that are beyond the limit.
+pub proof fn misses_no_way(network: Network, survey: Survey, at: Size, distance: Span) {
+  require survey.is_sound(network), at < network.junctions.size
+  claim if survey.scope.has_way(network, at, distance) {
+    if survey.done.get(at) is some(place) {
+      place.distance <= distance
+    } else {
+      not survey.is_complete() or is_beyond(distance, survey.scope.within)
+    }
+  }
+
+  prove every route: Route {
+    if is_route(network.links, route.links, at, survey.scope.top(network)) {
+      survey.has_met(network, at, survey.scope.base + route_length(route.links))
+    }
+  } by {
+    route_is_met(network, survey, at, route.links)
+  }
+}
+
+// Going up a link gives a way from its top, whose length fits a Distance.
+pub proof fn goes_further(network: Network, scope: Scope, link: Link, distance: Distance) {
+  require scope.is_in(network), network.links.has(link), scope.has_way(network, link.to, distance)
+  claim scope.has_way(network, link.from, distance + link.length)
+  claim (distance + link.length).units <= Int.max_value()
+
+  outlet = network.links[scope.outlet]
+  search.has_longer_route(network.links, link, outlet.from, distance - scope.base)
+  search.routes_fit(network, outlet)
+  length = Sum { value: distance + link.length - scope.base }
+  prove has_route(network.links, link.from, outlet.from, length.value)
 }

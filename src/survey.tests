@@ -7,7 +7,7 @@ fn network_of(reaches: [(Name, Name, Name, Length)]) -> Network {
 }
 
 fn survey_above(network: Network, reach: Name, within: Distance? = none) -> Survey {
-  Survey.new(network, network.link_numbers[reach], 1, within)
+  Survey.new(network, Scope { outlet: network.link_numbers[reach], base: 1, within })
 }
 
 fn Survey.describe(edit self, network: Network, junction: Name) -> Text {

@@ -66,12 +66,12 @@ proof fn route_is_matched(
   }
 }
 
-proof fn has_this_route(links: [Link], route: Route, from: Int, to: Int) {
+pub proof fn has_this_route(links: [Link], route: Route, from: Int, to: Int) {
   require is_route(links, route.links, from, to)
   claim has_route(links, from, to, route_length(route.links))
 }
 
-proof fn has_longer_route(links: [Link], link: Link, to: Size, length: Span) {
+pub proof fn has_longer_route(links: [Link], link: Link, to: Size, length: Span) {
   require links.has(link), has_route(links, link.to, to, length)
   claim has_route(links, link.from, to, link.length + length)
 
@@ -196,7 +196,7 @@ proof fn links_are_counted(
   }
 }
 
-proof fn routes_fit(network: Network, link: Link) {
+pub proof fn routes_fit(network: Network, link: Link) {
   require network.links.has(link)
   claim leaves_room(network.links, link.from, link.length)
 
