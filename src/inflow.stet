@@ -8,14 +8,18 @@
 //
 // No junction ever stops being open or shaded. So each is opened and shaded at most once, in any
 // order, however many rounds it would take to set gauges aside by hand.
-import ./network { Network }
-import ./placements { Placements, first_from }
-import ./search { is_within }
-import ./survey { Scope, Survey }
-import ./terms { Distance, Share }
+part proofs/inflow
 
-// The lowest gauge on a link, by its number.
-pub data Exposed { link: Size, gauge: Size, distance: Distance, share: Share }
+import ./drainage { leads }
+import ./flow { Link, is_route }
+import ./network { Network }
+import ./placements { Placements, Spot, first_from }
+import ./search { Route, is_beyond, is_within }
+import ./survey { Place, Scope, Survey, goes_further, misses_no_way, tells_the_truth }
+import ./terms { Distance, Share, Span }
+
+// The lowest gauge on a link.
+pub data Exposed { link: Size, spot: Spot, distance: Distance, share: Share }
 
 type Choice {
   open: Set<Size> = Set(),
@@ -27,46 +31,223 @@ type Choice {
 
 // Returns the inflow gauges of a point, given that none is on its own link.
 pub fn choose(network: Network, placements: [Placements], scope: Scope) -> List<Exposed> {
-  proved require scope.is_in(network)
+  proved require scope.is_in(network), fit(network, placements)
+  claim terminates
+  claim never panics
+  claim every item in result { is_right(network, placements, scope, item) }
+  claim are_apart(network, result)
+  claim drops_none(network, placements, scope, result)
 
   var survey = Survey.new(network, scope)
   var choice = Choice { to_open: [network.links[scope.outlet].from] }
-  loop {
-    invariant survey.is_sound(network)
+  while not choice.is_settled() {
+    invariant survey.is_sound(network) and survey.scope == scope
+    invariant choice.is_sound(network, placements, survey)
+    invariant choice.open.size + choice.shaded.size <= 2 * network.junctions.size
+    decreases (
+      2 * network.junctions.size - choice.open.size - choice.shaded.size,
+      choice.to_open.size + choice.to_shade.size,
+    )
 
-    if choice.to_shade.pop() is some(at) {
-      choice.shade(network, survey, at)
-    } else if choice.to_open.pop() is some(at) {
-      survey.extend_to(network, at)
-      choice.open_up(network, placements, survey, at)
+    if choice.to_shade.is_empty() {
+      spec earlier = survey
+      survey.extend_to(network, choice.to_open[choice.to_open.size - 1])
+      proof survives_extension(network, placements, choice, earlier, survey)
+      choice.open_next(network, placements, survey)
     } else {
-      return choice.exposed.filter(item => not choice.shaded.has(network.links[item.link].from))
+      choice.shade_next(network, proof_only(placements), survey)
     }
+
+    proof pigeonhole_in_range(choice.open.keys(), at => at, 0, network.junctions.size)
+    proof pigeonhole_in_range(choice.shaded.keys(), at => at, 0, network.junctions.size)
   }
+
+  chosen = choice.exposed.filter(item => not choice.shaded.has(network.links[item.link].from))
+  proof listed_are_right(network, placements, survey, choice, chosen)
+  proof listed_are_apart(network, placements, survey, choice, chosen)
+  proof listed_drop_none(network, placements, survey, choice, chosen)
+  chosen
 }
 
-// Goes up each link that ends at a junction, to its lowest gauge within the limit or to its top.
-fn Choice.open_up(edit self, network: Network, placements: [Placements], survey: Survey, at: Size) {
+fn Choice.is_settled(self) -> Bool { @to_open.is_empty() and @to_shade.is_empty() }
+
+// Goes up each link that ends at the next junction, to its lowest gauge within the limit or to its
+// top.
+fn Choice.open_next(edit self, network: Network, placements: [Placements], survey: Survey) {
+  proved require fit(network, placements),
+    survey.is_true(network),
+    @is_sound(network, placements, survey)
+  proved require @to_open.last() is some(at) and (survey.done.has(at) or survey.is_complete())
+  claim terminates
+  claim never panics
+  claim @is_sound(network, placements, survey), @is_further_on(old self)
+
+  at = @to_open.pop() else panic("there's a junction to open")
   if not @open.add(at) { return }
 
   // If the survey stopped short of it, then it and all that's above it are beyond the limit.
   place = survey.done.get(at) else return
-  for link in network.junctions[at].inflows {
-    if first_from(placements[link], 0) is some(spot)
-        and is_within(place.distance + spot.offset, survey.scope.within) {
-      distance = place.distance + spot.offset
-      @exposed.push(Exposed { link, gauge: spot.gauge, distance, share: place.share })
-      @to_shade.push(at)
-    } else {
-      @to_open.push(network.links[link].from)
+  inflows = network.junctions[at].inflows
+  for count, link in inflows {
+    invariant @open.has(at) and @open.size > old @open.size and @shaded.size == old @shaded.size
+    invariant @is_orderly(network, placements, survey)
+    invariant every n, other in network.links {
+      other.to == at or @has_followed(network, placements, survey, n)
+    }
+
+    invariant every n in inflows[..count] { @has_followed(network, placements, survey, n) }
+    invariant every item in @exposed { not inflows[count..].has(item.link) }
+
+    @go_up(network, placements, survey, link, place)
+  }
+}
+
+fn Choice.go_up(
+  edit self,
+  network: Network,
+  placements: [Placements],
+  survey: Survey,
+  link: Size,
+  place: Place,
+) {
+  proved require fit(network, placements),
+    survey.is_true(network),
+    @is_orderly(network, placements, survey)
+  proved require link < network.links.size, @open.has(network.links[link].to)
+  proved require survey.done.get(network.links[link].to) == place,
+    every item in @exposed { item.link != link }
+  claim terminates
+  claim never panics
+  claim @is_orderly(network, placements, survey),
+    identical(@open, old @open),
+    identical(@shaded, old @shaded)
+  claim every n in 0..network.links.size {
+    if n == link or (old self).has_followed(network, placements, survey, n) {
+      @has_followed(network, placements, survey, n)
+    }
+  }
+
+  claim every item in @exposed { item.link == link or (old @exposed).has(item) }
+
+  proof goes_further(network, survey.scope, network.links[link], place.distance)
+  if first_from(placements[link], 0) is some(spot)
+      and is_within(place.distance + spot.offset, survey.scope.within) {
+    @exposed.push(Exposed {
+      link,
+      spot,
+      distance: place.distance + spot.offset,
+      share: place.share,
+    })
+
+    proof drainage.leads_to_itself(network.links, network.links[link].to)
+    @to_shade.push(network.links[link].to)
+  } else {
+    @to_open.push(network.links[link].from)
+  }
+}
+
+// Goes down each of the next junction's ways to the point.
+fn Choice.shade_next(
+  edit self,
+  network: Network,
+  placements: ProofOnly<[Placements]>,
+  survey: Survey,
+) {
+  proved require survey.is_true(network),
+    @is_sound(network, placements, survey),
+    not @to_shade.is_empty()
+  claim terminates
+  claim never panics
+  claim @is_sound(network, placements, survey), @is_further_on(old self)
+
+  at = @to_shade.pop() else panic("there's a junction to shade")
+  if not @shaded.add(at) { return }
+
+  ways = survey.done[at].ways
+  prove every way in ways {
+    every item in @exposed {
+      if leads(network.links, network.links[item.link].to, at) {
+        leads(network.links, network.links[item.link].to, network.links[way].to)
+      }
+    }
+  } by {
+    drainage.leads_on(network.links, network.links[item.link].to, network.links[way])
+  }
+
+  @to_open.push(at)
+  @to_shade.append(ways.map(way => network.links[way].to))
+}
+
+// Whether each link has its placements, whose gauges are all on it.
+pub spec fn fit(network: Network, placements: [Placements]) -> Bool {
+  placements.size == network.links.size and every n, placed in placements {
+    if first_from(placed, 0) is some(spot) { spot.offset <= network.links[n].length }
+  }
+}
+
+// Whether this is a link's lowest gauge, within the limit, with its shortest distance and its
+// share.
+pub spec fn is_right(
+  network: Network,
+  placements: [Placements],
+  scope: Scope,
+  item: Exposed,
+) -> Bool {
+  link = network.links.get(item.link) else return false
+  item.link < placements.size
+    and first_from(placements[item.link], 0) == item.spot
+    and not is_beyond(item.distance, scope.within)
+    and scope.has_way(network, link.to, item.distance - item.spot.offset)
+    and scope.is_share_of(network, link.to, item.share)
+    and every distance: Span {
+      if scope.has_way(network, link.to, distance) { item.distance <= distance + item.spot.offset }
+    }
+}
+
+// Whether water from the end of link number `upper` can get to the top of `lower`.
+pub spec fn feeds(network: Network, upper: Int, lower: Int) -> Bool {
+  network.links.get(upper) is some(above)
+    and network.links.get(lower) is some(below)
+    and leads(network.links, above.to, below.from)
+}
+
+pub spec fn are_apart(network: Network, chosen: [Exposed]) -> Bool {
+  chosen.all_distinct(item => item.link) and every upper in chosen {
+    every lower in chosen { not feeds(network, upper.link, lower.link) }
+  }
+}
+
+pub spec fn crosses(network: Network, route: [Link], chosen: [Exposed]) -> Bool {
+  any item in chosen {
+    item.link < network.links.size and route.has(network.links[item.link])
+  }
+}
+
+// Whether a link is chosen, or is below a chosen one, or has one on its every way to the point.
+pub spec fn accounts_for(network: Network, scope: Scope, chosen: [Exposed], n: Int) -> Bool {
+  link = network.links.get(n) else return false
+  (any item in chosen { item.link == n or feeds(network, item.link, n) }) or every route: Route {
+    if is_route(network.links, route.links, link.to, scope.top(network)) {
+      crosses(network, route.links, chosen)
     }
   }
 }
 
-// Goes down each of a junction's ways to the point.
-fn Choice.shade(edit self, network: Network, survey: Survey, at: Size) {
-  if not @shaded.add(at) { return }
-
-  @to_open.push(at)
-  for way in survey.done[at].ways { @to_shade.push(network.links[way].to) }
+// Whether that's so of each link that has a gauge within the limit.
+pub spec fn drops_none(
+  network: Network,
+  placements: [Placements],
+  scope: Scope,
+  chosen: [Exposed],
+) -> Bool {
+  every n, link in network.links {
+    every distance: Span {
+      if n < placements.size
+          and first_from(placements[n], 0) is some(spot)
+          and scope.has_way(network, link.to, distance)
+          and not is_beyond(distance + spot.offset, scope.within) {
+        accounts_for(network, scope, chosen, n)
+      }
+    }
+  }
 }

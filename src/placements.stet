@@ -16,6 +16,20 @@ pub fn place(edit placed: Placements, gauge: Gauge, number: Size) {
 
 // Returns the lowest gauge that's at this offset or above it. Of several, it's the first by name.
 pub fn first_from(placed: Placements, low: Distance) -> Spot? {
+  claim terminates
+  claim never panics
+  claim if placed.is_valid() {
+    if result is some(spot) {
+      spot.offset >= low and any entry in placed.entries() {
+        entry.key.0 == spot.offset
+          and entry.value == spot.gauge
+          and every other in placed.entries() { other.key.0 < low or entry.key <= other.key }
+      }
+    } else {
+      every entry in placed.entries() { entry.key.0 < low }
+    }
+  }
+
   var entries = placed.iter().at_least((low, ""))
   entry = try entries.next()
   Spot { offset: entry.key.0, gauge: entry.value }

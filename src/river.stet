@@ -293,8 +293,12 @@ fn Index.inflow_on(
   }
 
   scope = Scope { outlet: link, base: @network.links[link].length - offset, within }
-  var found = inflow.choose(@network, @placements, scope)
-    .map(item => Inflow { gauge: @gauges[item.gauge], distance: item.distance, share: item.share })
+  var found = inflow.choose(@network, @placements, scope).map(item => Inflow {
+    gauge: @gauges[item.spot.gauge],
+    distance: item.distance,
+    share: item.share,
+  })
+
   found.sort_by(item => (item.distance, item.gauge.name[..]))
   found
 }
