@@ -1,10 +1,13 @@
 // An index of the gauges along a river network. This is the module that the library's users import.
+part proofs/river
+
 import sorted { SortedMap }
-import ./flow
-import ./inflow
+import ./drainage { can_miss }
+import ./flow { is_route }
+import ./inflow { Exposed }
 import ./network { Network }
 import ./placements { Placements, Spot, first_above, first_from, place }
-import ./search { Stretch, flows, is_beyond, is_within }
+import ./search { Route, Stretch, Sum, flows, is_beyond, is_within }
 import ./survey { Scope }
 import ./terms
 
@@ -109,7 +112,13 @@ pub fn Index.locate(self, name: Str) -> Address? {
 }
 
 // Returns the names of all the gauges, in order.
-pub fn Index.gauge_names(self) -> List<Name> { @gauges.map(gauge => gauge.name).sorted() }
+pub fn Index.gauge_names(self) -> List<Name> {
+  claim terminates
+  claim never panics
+  claim result.is_sorted(), is_permutation(result, @gauges.map(gauge => gauge.name))
+
+  @gauges.map(gauge => gauge.name).sorted()
+}
 
 // Fails as `upstream` would if the address isn't on the network.
 pub fn Index.check_address(self, address: Address) {
@@ -262,47 +271,6 @@ pub proof fn lists_nothing_below(
   search.flows_one_way(index.network, item.gauge.address, point, item.distance, distance)
 }
 
-// Returns the gauges whose flows can be added up to estimate the flow at a point, in the order of
-// `upstream` and with its distances. README.md says how they're chosen.
-pub fn Index.inflow(self, point: Address, within: Distance? = none) -> List<Inflow> {
-  link = @network.link_at(point)
-  @inflow_on(link, point.offset, first_from(@placements[link], point.offset), within)
-}
-
-// Returns the gauges whose flows are subtracted from this one's, to get what the river gains above
-// it. They're the inflow gauges of its address, with all the gauges at that address left out.
-pub fn Index.balance(self, name: Str, within: Distance? = none) -> List<Inflow> {
-  point = @locate(name) else fail UnknownGauge { name }
-  link = @network.link_numbers[point.reach]
-  @inflow_on(link, point.offset, first_above(@placements[link], point.offset), within)
-}
-
-// `nearest` is the first gauge that counts on the point's own link. All the water from further up
-// passes it, and if it's beyond the limit then so is the rest.
-fn Index.inflow_on(
-  self,
-  link: Size,
-  offset: Distance,
-  nearest: Spot?,
-  within: Distance?,
-) -> List<Inflow> {
-  if nearest is some(spot) {
-    distance = spot.offset - offset
-    if not is_within(distance, within) { return [] }
-    return [Inflow { gauge: @gauges[spot.gauge], distance, share: :all }]
-  }
-
-  scope = Scope { outlet: link, base: @network.links[link].length - offset, within }
-  var found = inflow.choose(@network, @placements, scope).map(item => Inflow {
-    gauge: @gauges[item.spot.gauge],
-    distance: item.distance,
-    share: item.share,
-  })
-
-  found.sort_by(item => (item.distance, item.gauge.name[..]))
-  found
-}
-
 fn Index.gauges_on(self, stretch: Stretch, within: Distance?) -> List<Found> {
   proved require stretch.link < @network.links.size
   proved require every gauge in @gauges {
@@ -364,6 +332,179 @@ spec fn Index.has_all_on(self, found: [Found], stretch: Stretch, within: Distanc
       any item in found {
         item.gauge == gauge and item.distance == stretch.distance_to(gauge.address)
       }
+    }
+  }
+}
+
+// Returns the gauges whose flows can be added up to estimate the flow at a point, in the order of
+// `upstream` and with its distances. README.md says how they're chosen.
+pub fn Index.inflow(self, point: Address, within: Distance? = none) -> List<Inflow> {
+  claim terminates
+  claim never panics
+  claim succeeds == @network.has_address(point)
+  claim if fails fault { @network.is_fault_of(point, fault) }
+  claim if succeeds {
+    @answers(result, Query { point, within, skips_point: false }) and is_in_order(result)
+  }
+
+  @answer(Query { point, within, skips_point: false }, @network.link_at(point))
+}
+
+// Returns the gauges whose flows are subtracted from this one's, to get what the river gains above
+// it. They're the inflow gauges of its address, with all the gauges at that address left out.
+pub fn Index.balance(self, name: Str, within: Distance? = none) -> List<Inflow> {
+  claim terminates
+  claim never panics
+  claim succeeds == @gauges.any(gauge => gauge.name == name)
+  claim if fails unknown { unknown.name == name }
+  claim if succeeds {
+    @locate(name) is some(point)
+      and @answers(result, Query { point, within, skips_point: true })
+      and is_in_order(result)
+  }
+
+  point = @locate(name) else fail UnknownGauge { name }
+  @answer(Query { point, within, skips_point: true }, @network.link_numbers[point.reach])
+}
+
+// A query for inflow gauges. With `skips_point`, those at the point are treated as not there.
+data Query { point: Address, within: Distance?, skips_point: Bool }
+
+// `link` is the number of the point's link.
+fn Index.answer(self, query: Query, link: Size) -> List<Inflow> {
+  proved require @is_on(query, link)
+  claim terminates
+  claim never panics
+  claim @answers(result, query), is_in_order(result)
+
+  // All the water from further up passes this gauge, and if it's beyond the limit then so is the
+  // rest.
+  if @nearest(query, link) is some(spot) {
+    distance = spot.offset - query.point.offset
+    if not is_within(distance, query.within) {
+      proof nearest_is_too_far(self, query, link, spot)
+      return []
+    }
+
+    alone = Inflow { gauge: @gauges[spot.gauge], distance, share: :all }
+    proof nearest_answers(self, query, link, spot, alone)
+    return [alone]
+  }
+
+  base = @network.links[link].length - query.point.offset
+  scope = Scope { outlet: link, base, within: query.within }
+  proof placements_fit(self)
+  chosen = inflow.choose(@network, @placements, scope)
+  var found = chosen.map(item => Inflow {
+    gauge: @gauges[item.spot.gauge],
+    distance: item.distance,
+    share: item.share,
+  })
+
+  prove has_no_inflow_twice(found)
+  found.sort_by(item => (item.distance, item.gauge.name[..]))
+  proof chosen_answer(self, query, scope, chosen, found)
+  found
+}
+
+// Returns the first gauge that counts on the point's own link.
+fn Index.nearest(self, query: Query, link: Size) -> Spot? {
+  proved require @is_on(query, link)
+  claim terminates
+  claim never panics
+  claim @is_lowest(link, query.lowest_offset(), result)
+
+  proof finds_lowest(self, link)
+  if query.skips_point {
+    first_above(@placements[link], query.point.offset)
+  } else {
+    first_from(@placements[link], query.point.offset)
+  }
+}
+
+// The rules for a list of inflow gauges.
+spec fn Index.answers(self, found: [Inflow], query: Query) -> Bool {
+  (every item in found { @is_kept(item, query) and @has_its_share(item, query.point) })
+    and @counts_no_water_twice(found)
+    and every gauge in @gauges {
+      every distance: Distance {
+        if @counts(gauge, query, distance) { @is_accounted_for(gauge.address, query.point, found) }
+      }
+    }
+}
+
+// Whether a gauge's water travels this far to the point, within the limit, and it isn't left out.
+spec fn Index.counts(self, gauge: Gauge, query: Query, distance: Distance) -> Bool {
+  flows(@network, gauge.address, query.point, distance)
+    and not is_beyond(distance, query.within)
+    and not (query.skips_point and gauge.address == query.point)
+}
+
+// Whether this is a gauge that counts, at its shortest distance, and the first by name at its
+// address.
+spec fn Index.is_kept(self, item: Inflow, query: Query) -> Bool {
+  @gauges.has(item.gauge)
+    and @counts(item.gauge, query, item.distance)
+    and (every distance: Distance {
+      if flows(@network, item.gauge.address, query.point, distance) { item.distance <= distance }
+    })
+    and every other in @gauges {
+      if other.address == item.gauge.address { item.gauge.name <= other.name }
+    }
+}
+
+// A share is `part` exactly if some route from the gauge gets to a dead end without the point's
+// reach.
+spec fn Index.has_its_share(self, item: Inflow, point: Address) -> Bool {
+  source = @network.link_numbers.get(item.gauge.address.reach) else return false
+  target = @network.link_numbers.get(point.reach) else return false
+  (item.share is :part)
+    == (source != target
+      and can_miss(@network.links, @network.links[source].to, @network.links[target]))
+}
+
+// Whether water flows any distance from one address to another, as it does 0 to the same address.
+spec fn Index.drains_to(self, from: Address, to: Address) -> Bool {
+  any distance: Sum { flows(@network, from, to, distance.value) }
+}
+
+spec fn Index.counts_no_water_twice(self, found: [Inflow]) -> Bool {
+  every upper in found {
+    every lower in found {
+      upper == lower or not @drains_to(upper.gauge.address, lower.gauge.address)
+    }
+  }
+}
+
+// Whether a listed gauge is at an address or upstream of it, or further down its reach, or on each
+// of its ways from there to the point.
+spec fn Index.is_accounted_for(self, address: Address, point: Address, found: [Inflow]) -> Bool {
+  source = @network.link_numbers.get(address.reach) else return false
+  target = @network.link_numbers.get(point.reach) else return false
+  (any item in found { @drains_to(item.gauge.address, address) })
+    or (any item in found {
+      item.gauge.address.reach == address.reach and item.gauge.address.offset <= address.offset
+    })
+    or (source != target and every route: Route {
+      if is_route(
+        @network.links,
+        route.links,
+        @network.links[source].to,
+        @network.links[target].from,
+      ) {
+        any item in found {
+          item.gauge.address.reach == point.reach
+            or route.links.any(link => link.name == item.gauge.address.reach)
+        }
+      }
+    })
+}
+
+// Nearest first and then by name, so none is listed twice.
+spec fn is_in_order(found: [Inflow]) -> Bool {
+  every j in 0..found.size {
+    every i in 0..j {
+      (found[i].distance, found[i].gauge.name) < (found[j].distance, found[j].gauge.name)
     }
   }
 }

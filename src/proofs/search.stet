@@ -84,7 +84,7 @@ pub proof fn has_longer_route(links: [Link], link: Link, to: Size, length: Span)
   }
 }
 
-proof fn has_no_way_back(network: Network, link: Link) {
+pub proof fn has_no_way_back(network: Network, link: Link) {
   require network.links.has(link)
   claim every length: Span { not has_route(network.links, link.to, link.from, length) }
 
@@ -156,7 +156,7 @@ proof fn link_is_counted(junctions: [Junction], links: [Link], link: Link) {
 }
 
 // Ranks rise along a route, so it uses no link twice.
-proof fn route_is_counted(network: Network, from: Size, to: Size, length: Span) {
+pub proof fn route_is_counted(network: Network, from: Size, to: Size, length: Span) {
   require from < network.junctions.size, to < network.junctions.size
   claim if has_route(network.links, from, to, length) {
     0 <= length
