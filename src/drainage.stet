@@ -1,7 +1,7 @@
 // Terms for claims about where water can go, however far that is, and the lemmas about them.
 import ./flow { Link, is_route }
 import ./network { Network }
-import ./search { Route, Sum, has_route, route_length }
+import ./search { Route, has_route }
 import ./terms { Span }
 
 // Whether water can get from one junction to another.

@@ -15,7 +15,7 @@ import ./flow { Link, is_route }
 import ./network { Network }
 import ./placements { Placements, Spot, first_from }
 import ./search { Route, is_beyond, is_within }
-import ./survey { Place, Scope, Survey, goes_further, misses_no_way, tells_the_truth }
+import ./survey { Place, Scope, Survey, goes_further, misses_no_way }
 import ./terms { Distance, Share, Span }
 
 // The lowest gauge on a link.
@@ -102,6 +102,7 @@ fn Choice.open_next(edit self, network: Network, placements: [Placements], surve
   }
 }
 
+// Exposes a link's lowest gauge, or opens its top. `place` is its downstream end.
 fn Choice.go_up(
   edit self,
   network: Network,

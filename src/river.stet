@@ -414,7 +414,6 @@ fn Index.nearest(self, query: Query, link: Size) -> Spot? {
   claim never panics
   claim @is_lowest(link, query.lowest_offset(), result)
 
-  proof finds_lowest(self, link)
   if query.skips_point {
     first_above(@placements[link], query.point.offset)
   } else {

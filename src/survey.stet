@@ -8,7 +8,7 @@ part proofs/survey
 import ./drainage { can_miss, leads }
 import ./flow { Link, is_route }
 import ./network { Network }
-import ./search { Route, Sum, has_route, is_beyond, is_within, leaves_room, route_length }
+import ./search { Route, has_route, is_beyond, is_within, route_length }
 import ./terms { Distance, Share, Span }
 
 // `ways` has the links from a junction that lead to the survey's first one.
@@ -106,7 +106,6 @@ fn Survey.finish_next_by_rank(edit self, network: Network) {
   claim @done.size > old @done.size
     or (@done.size == old @done.size and @by_rank.size < old @by_rank.size)
 
-  prove @waiting.has(@near.keys()[0])
   next = @by_rank.peek() else panic("each waiting junction is queued by rank")
   if @waiting.has(next.junction) {
     proof lowest_is_clear(network, self, next.junction)
@@ -150,7 +149,6 @@ fn Survey.finish(edit self, network: Network, at: Size) {
     invariant every n, link in network.links { link.to == at or @has_followed(n, link) }
     invariant every n in inflows[..count] { @has_followed(n, network.links[n]) }
     invariant every n in inflows[count..] { not @lists_way(n) }
-    invariant every n in inflows { not @done.has(network.links[n].from) }
 
     @go_up(network, inflow, distance)
   }
@@ -257,7 +255,7 @@ pub spec fn Survey.is_sound(self, network: Network) -> Bool {
     and every n, link in network.links { @has_followed(n, link) }
 }
 
-// Whether the survey has found all that it should of the junctions that are done.
+// Whether the survey has found all that it should of the junctions that are done. A sound one has.
 pub spec fn Survey.is_true(self, network: Network) -> Bool {
   @scope.is_in(network)
     and (every at, place in @done {
@@ -272,11 +270,6 @@ pub spec fn Survey.is_true(self, network: Network) -> Bool {
         place.ways.has(n)
       }
     }
-}
-
-pub proof fn tells_the_truth(network: Network, survey: Survey) {
-  require survey.is_sound(network)
-  claim survey.is_true(network)
 }
 
 // A junction that's done has its shortest distance, and a complete survey has left out only those
@@ -309,6 +302,4 @@ pub proof fn goes_further(network: Network, scope: Scope, link: Link, distance: 
   outlet = network.links[scope.outlet]
   search.has_longer_route(network.links, link, outlet.from, distance - scope.base)
   search.routes_fit(network, outlet)
-  length = Sum { value: distance + link.length - scope.base }
-  prove has_route(network.links, link.from, outlet.from, length.value)
 }

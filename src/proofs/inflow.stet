@@ -167,12 +167,6 @@ proof fn listed_are_apart(
   top = survey.scope.top(network)
   prove every item in chosen { leads(network.links, network.links[item.link].from, top) } by {
     link = network.links[item.link]
-    drainage.measured_route_leads(
-      network.links,
-      link.to,
-      top,
-      survey.done[link.to].distance - survey.scope.base,
-    )
     drainage.leads_back(network.links, link, top)
   }
 
@@ -270,6 +264,8 @@ proof fn link_is_accounted_for(
 
   link = network.links[n]
   misses_no_way(network, survey, link.to, distance)
+
+  // If the link is open at its foot, its gauge was exposed, and so is listed or set aside.
   prove choice.has_followed(network, placements, survey, n)
   if choice.shaded.has(link.from) {
     shade_is_listed(network, placements, survey, choice, chosen, link.from)

@@ -35,20 +35,9 @@ spec fn Index.is_lowest(self, link: Size, low: Span, lowest: Spot?) -> Bool {
     }
 }
 
-proof fn finds_lowest(index: Index, link: Size) {
-  require link < index.network.links.size
-  claim every low: Distance {
-    index.is_lowest(link, low, first_from(index.placements[link], low))
-  }
-}
-
 proof fn placements_fit(index: Index) {
   claim inflow.fit(index.network, index.placements)
-  claim every link, placed in index.placements {
-    index.is_lowest(link, 0, first_from(placed, 0))
-  } by {
-    finds_lowest(index, link)
-  }
+  claim every link, placed in index.placements { index.is_lowest(link, 0, first_from(placed, 0)) }
 }
 
 // Water can't leave a reach and come back to it, and no route has a negative length.
@@ -67,16 +56,8 @@ proof fn flows_directly_or_from_above(
     }
   }
 
-  if network.link_numbers.get(from.reach) is some(m)
-      and network.link_numbers.get(to.reach) is some(n) {
-    target = network.links[n]
-    search.has_no_way_back(network, target)
-    search.route_is_counted(
-      network,
-      network.links[m].to,
-      target.from,
-      distance - from.offset - (target.length - to.offset),
-    )
+  if network.link_numbers.get(to.reach) is some(n) {
+    search.has_no_way_back(network, network.links[n])
   }
 }
 
@@ -84,12 +65,6 @@ proof fn nearest_is_too_far(index: Index, query: Query, link: Size, spot: Spot) 
   require index.is_on(query, link), index.is_lowest(link, query.lowest_offset(), spot)
   require is_beyond(spot.offset - query.point.offset, query.within)
   claim index.answers([], query)
-
-  prove every gauge in index.gauges {
-    every distance: Distance { not index.counts(gauge, query, distance) }
-  } by {
-    flows_directly_or_from_above(index.network, gauge.address, query.point, distance)
-  }
 }
 
 proof fn nearest_answers(index: Index, query: Query, link: Size, spot: Spot, alone: Inflow) {
@@ -98,24 +73,6 @@ proof fn nearest_answers(index: Index, query: Query, link: Size, spot: Spot, alo
   require alone.distance == spot.offset - query.point.offset,
     not is_beyond(alone.distance, query.within)
   claim index.answers([alone], query)
-
-  prove every gauge in index.gauges {
-    every distance: Distance {
-      if index.counts(gauge, query, distance) {
-        index.is_accounted_for(gauge.address, query.point, [alone])
-      }
-    }
-  } by {
-    flows_directly_or_from_above(index.network, gauge.address, query.point, distance)
-  }
-
-  prove every distance: Distance {
-    if flows(index.network, alone.gauge.address, query.point, distance) {
-      alone.distance <= distance
-    }
-  } by {
-    flows_directly_or_from_above(index.network, alone.gauge.address, query.point, distance)
-  }
 }
 
 // Whether a query's own link has no gauge that counts, and the rest of it is this scope.
@@ -148,19 +105,10 @@ proof fn chosen_is_kept(index: Index, query: Query, scope: Scope, exposed: Expos
     index.has_its_share(item, query.point),
     index.is_foot_of(item, exposed.link)
 
-  placements_fit(index)
   prove index.is_lowest(exposed.link, 0, exposed.spot)
+
+  // It's on another link than the point, so its water has to come by a route.
   search.has_no_way_back(index.network, index.network.links[scope.outlet])
-  prove exposed.link != scope.outlet
-  prove every distance: Distance {
-    if flows(index.network, item.gauge.address, query.point, distance) { item.distance <= distance }
-  } by {
-    prove scope.has_way(
-      index.network,
-      index.network.links[exposed.link].to,
-      distance - exposed.spot.offset,
-    )
-  }
 }
 
 // Water flows between the addresses on two links exactly if one link feeds the other.

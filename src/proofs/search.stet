@@ -156,7 +156,7 @@ proof fn link_is_counted(junctions: [Junction], links: [Link], link: Link) {
 }
 
 // Ranks rise along a route, so it uses no link twice.
-pub proof fn route_is_counted(network: Network, from: Size, to: Size, length: Span) {
+proof fn route_is_counted(network: Network, from: Size, to: Size, length: Span) {
   require from < network.junctions.size, to < network.junctions.size
   claim if has_route(network.links, from, to, length) {
     0 <= length

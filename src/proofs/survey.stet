@@ -121,7 +121,6 @@ proof fn share_follows_outflows(network: Network, survey: Survey, at: Size) {
     }
 
   outlet = network.links[survey.scope.outlet]
-  prove any link in network.links { link.from == at }
   drainage.misses_by_a_link(network.links, at, outlet)
   prove every n in network.junctions[at].outflows {
     if n != survey.scope.outlet and survey.done.get(network.links[n].to)?.share is not some(:all) {
