@@ -1,7 +1,10 @@
 # Notes
 
 ## Open questions about the spec
-None.
+- Does `balance` have to take seconds on a fully gauged chain of braids with *any* limit? It does with
+  none, and with most. But a gauge beyond the limit counts as not there, so if braid after braid has
+  one, each gauge's query pays for all that's within the limit. That's only slow if hundreds of braids
+  fit in a limit that's shorter than one channel of each. README.md has a timing.
 
 ## Rules that must always hold
 1. An `upstream` query misses no gauge whose water reaches the point, within the distance if one is given.
@@ -36,7 +39,7 @@ None.
 - An `upstream` query with no limit may pay for every reach above it, and a query for inflow gauges
   may even with a limit. Neither pays for the rest of the network.
 - A query for inflow gauges doesn't crawl however many rounds of setting aside it takes, and `balance`
-  takes seconds on a chain of 100,000 braids with a gauge on every reach.
+  takes seconds on a chain of 100,000 braids with a gauge on every reach (but see the question above).
 - The limit says which gauges count, by their shortest distance. The ways that expose a gauge, set
   one aside or decide its share can be of any length.
 - Gauges at one junction but on different reaches have different addresses. So a gauge's balance can

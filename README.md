@@ -1,7 +1,7 @@
 # River network address index
 
 A Stet library that locates gauges along a river network and lists those upstream of a point,
-nearest first, and a small command that drives it.
+nearest first, or just those whose flows can be added up. A small command drives it.
 
 A **reach** has a length and flows from one named junction to another. An **address** is a reach and
 an **offset**, the distance from that reach's downstream end. Distances are exact decimals with up to
@@ -42,9 +42,67 @@ GIS export loads as it comes. Rounding goes by the digits as written, and halves
 It exits with 1 if a file's contents or a query are refused, and with 2 for a bad argument or a file
 that can't be read.
 
+### Add up flows
+
+Most of the gauges that `upstream` lists measure the same water again. The **inflow gauges** of a
+point are the ones to add up, and they're chosen like this:
+
+1. Start from the gauges that `upstream` lists, with the same limit. Of several at one address, keep
+   only the first by name. Treat all other gauges as not there.
+2. A gauge is *exposed* if its water has a way to the point that passes no other gauge.
+3. Set aside every gauge that's downstream of an exposed one, by any way, even one that strays beyond
+   the limit. Treat it as not there. That may expose others, so repeat until nothing changes.
+4. List the exposed gauges that remain.
+
+Each has a **share**. It's `all` if every way down from the gauge passes the point. It's `part` if
+some of its water can go round the point or leave by another mouth, so don't add its whole flow.
+
+| Command | Lists the inflow gauges of |
+|-|-|
+| `inflow REACH OFFSET [--within D]` | one point |
+| `batch QUERIES --inflow` | each row's point |
+| `balance [--within D]` | each gauge's address, leaving out all the gauges at that address |
+
+Just above `bridge`, the mill's water has already passed the weir, so only the weir is listed:
+
+    $ tmp/river --reaches example/reaches.csv --gauges example/gauges.csv inflow mouth 3
+    gauge,reach,offset,distance,share
+    weir,head,1,6,all
+
+### A water balance
+
+`balance` tells what to subtract from each gauge's flow, to get what the river gains above it:
+
+    $ tmp/river --reaches example/reaches.csv --gauges example/gauges.csv --mouths example/mouths.csv balance > tmp/balance.csv
+    $ cat tmp/balance.csv
+    query,gauge,reach,offset,distance,share
+    bridge,weir,head,1,6.5,all
+    mill,weir,head,1,2,part
+
+The flows are yours to bring. In example/flows.csv, `weir` measured 12, `mill` 5 and `bridge` 12.8.
+This does the subtraction, as long as no name has a comma:
+
+    $ awk -F, 'FNR == 1 { next }
+        NR == FNR { flow[$1] = gain[$1] = $2; next }
+        { gain[$1] -= flow[$2]; if ($6 == "part") unknown[$1] = 1 }
+        END { for (g in gain) print g, (g in unknown ? "unknown" : gain[g]) }' example/flows.csv tmp/balance.csv | sort
+    bridge 0.8
+    mill unknown
+    weir 12
+
+The river gains 0.8 between the weir and the bridge. Only part of the weir's water passes the mill,
+so the gain there can't be told. The weir has no row, since no gauge is above it, and so all its flow
+is gain.
+
+There are two limits:
+- **The sum leaves out water that no listed gauge measures,** such as an ungauged tributary's, or one
+  whose gauges are all beyond the limit. In a balance, that water is part of the gain.
+- **The index knows no flows.** So even a small ungauged side channel sets aside the gauges that it
+  goes round, if there's a gauge above it. Here `short` sets aside `mill`, however little it carries.
+
 ### Check the mouths
 
-**Pass `--mouths FILE` whenever you can,** to either command. Without it, a misspelled junction cuts
+**Pass `--mouths FILE` whenever you can,** to any command. Without it, a misspelled junction cuts
 the river in two with no warning, and the gauges above the cut are missed.
 
 The file lists where water leaves the network. A **dead end** is a junction that some reach flows to
@@ -84,6 +142,10 @@ fn main() {
 }
 ```
 
+`inflow(point, within)` returns a point's inflow gauges, each with its distance and share.
+`balance(name, within)` returns those of a gauge, and fails with `UnknownGauge` if there's no such
+gauge. The limit is optional in both, and `gauge_names()` lists the gauges in order of name.
+
 `locate(name)` returns a gauge's address, and `check_address(address)` fails if one is off the
 network. `dead_ends()` lists the junctions that some reach flows to and none flows from, in order of
 name, each with the first reach that was added to it. `check_mouth(junction)` fails if a junction
@@ -94,20 +156,39 @@ length of 0 is outside its type and panics, so pass outside data through `Name.o
 `Length.of`, as in `Length.of(try Span.read(text))`. The library takes exact values only, and never
 rounds.
 
-A query runs Dijkstra's algorithm up from the point, so its time goes by the reaches and gauges
+`upstream` runs Dijkstra's algorithm up from the point, so its time goes by the reaches and gauges
 within its limit, and not by the number of routes. Junctions carry ranks that rise downstream, so
 most reaches are added with no search for a circle. The others are searched from both ends at once,
 which rarely goes far, though one addition may visit the whole network. For a chain of braids,
 loading 3 million reaches and a million gauges, and listing them all, took 1.4 GB and about 5
 seconds, or 18 with the rows shuffled.
 
+A query for inflow gauges works up from the point too, and usually stops just past the gauges that it
+lists. At worst it pays once for each reach above the point, even with a limit. With a gauge on every
+reach, `balance` took 1.4 seconds for a chain of 100,000 braids, and 13 seconds and 1.9 GB for a
+million. It's slower where water can go round gauge after gauge, since each query then goes to the
+top of that run, or to the limit:
+- With one channel ungauged in each of 10,000 braids, it took 15 seconds.
+- A gauge beyond the limit counts as missing. So 100,000 braids, each of a channel of length 1 and
+  one of 1,000 that's gauged at its top, took 15 seconds with `--within 200`, and 1 with no limit.
+
 ## What's proved
 
 These hold for the library's calls, as long as memory doesn't run out:
-- A query lists exactly the gauges whose water reaches the point within the limit. Each is listed
-  once, at its shortest distance, nearest first and then by name. A query is refused exactly when
+- `upstream` lists exactly the gauges whose water reaches the point within the limit. Each is listed
+  once, at its shortest distance, nearest first and then by name. It's refused exactly when
   its point is off the network.
-- No listed gauge is below the point, on its reach or any other.
+- It lists no gauge that's below the point, on its reach or any other.
+- `inflow` lists only gauges that `upstream` would, with the same distances and order, and each is the
+  first by name at its address. It's refused exactly when its point is off the network.
+- No water is counted twice: no inflow gauge is upstream of another in its answer, or shares its
+  address.
+- No gauge is dropped without cause. Each that's upstream within the limit has a listed gauge at its
+  address, or upstream of it, or on its every way to the point.
+- A share is `all` exactly when none of the gauge's water can get to a dead end without passing the
+  point.
+- The last four points hold for `balance` too, with the gauges at its own address left out, but it's
+  refused exactly when there's no such gauge. `gauge_names` lists each gauge once, in order.
 - The network never has a circle. A reach is refused as a circle only if it would close one, and the
   refusal names reaches that form it, in order.
 - A reach is accepted exactly when its name is new, it closes no circle, and all the lengths still
@@ -123,8 +204,8 @@ These hold for the library's calls, as long as memory doesn't run out:
   checks.
 - Every addition, lookup and query ends, and none panics, apart from the overflow of a rank (below).
   No distance along the water is more than the total length, so a query's sums can't overflow.
-- However many routes the braids make, a query's search goes up from a junction no more times in all
-  than the network has junctions. That counts steps of the search, and not time.
+- However many routes the braids make, `upstream` goes up from a junction no more times in all than
+  the network has junctions. That counts steps of the search, and not time.
 
 These hold for the command's rounding, once a number is split into its sign, digits and exponent:
 - It gives the nearest millionth, with halves going away from zero, and refuses a number only if
@@ -142,12 +223,17 @@ src/rounding.stet: the rest of the command isn't proved.
 
 ## What's only tested
 
-- Speed, of loading and of queries, and that a query with a limit pays only for what's within it.
+- Speed, of loading and of queries, and that `upstream` with a limit pays only for what's within it.
   Loading is proved to end, but some shape of network that no test has could still be slow.
   test/large.sh runs a chain of 100,000 braids. test/basins.sh runs basins of 100,000 reaches and
   more, with tributaries, crossing braids and meanders, and compares the answers with its own. Both
   load the rows in three orders. test/orders.sh loads seven kinds of side channel in nine orders.
   test/export.sh loads 200,000 reaches with long decimals, and checks their 100,000 mouths.
+  test/inflow.sh runs `balance` on 100,000 braids, creeks and outlets of a lake, and a query that
+  takes 100,000 rounds of setting aside.
+- That the inflow gauges are just those that the four steps give. A list of gauges further up could
+  meet the proved rules too. `inflow` and `balance` are compared with a model that follows the steps
+  round by round, on random networks of about 20 reaches.
 - That the claims describe a real river. Queries and refused circles are compared with plain models,
   on random networks of up to about 600 reaches.
 - Splitting a number's text, that it's read as `Span.read` reads it if it needs no rounding, and that
