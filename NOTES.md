@@ -1,10 +1,17 @@
 # Notes
 
 ## Open questions about the spec
-- Does `balance` have to take seconds on a fully gauged chain of braids with *any* limit? It does with
-  none, and with most. But a gauge beyond the limit counts as not there, so if braid after braid has
-  one, each gauge's query pays for all that's within the limit. That's only slow if hundreds of braids
-  fit in a limit that's shorter than one channel of each. README.md has a timing.
+- **On a braid, standing in for an offline gauge can break rule 11 or 12. Is it right that they win?**
+  They do for now, and an answer that breaks neither is exactly as the ticket words it. Take a weir
+  above a braid, a mill in one channel, and a point below:
+  - The mill is offline, and the other channel has a working gauge. The ticket lists the weir and
+    keeps that gauge's row, which counts its water twice. So that row goes, and the weir is listed alone.
+  - The weir is offline with none above it, and the other channel has no gauge. The ticket lists nothing,
+    which drops the working mill without cause. So the mill is listed. It is too if the weir is a
+    stand-in that's beyond the limit.
+- Are an offline gauge's stand-ins those of its balance with *no* limit? That's how it's read, so a query
+  pays for that whole balance, for each gauge that it replaces. README.md has two shapes where that's slow.
+  Treating offline gauges as not there would avoid it, but would change a few answers on braids.
 
 ## Rules that must always hold
 1. An `upstream` query misses no gauge whose water reaches the point, within the distance if one is given.
@@ -22,10 +29,14 @@
     A list of exactly the dead ends is never refused, and changes no answer.
 11. No water is counted twice: among the inflow gauges of one answer, none is upstream of another or
     shares its address.
-12. No gauge is dropped from them without cause. Each that `upstream` lists, and that's first by name
-    at its address, is listed, or is downstream of a listed one, or has a listed one on its every way
-    to the point. A gauge's balance leaves out those at its own address.
+12. No working gauge is dropped from them without cause. Each that `upstream` lists, and that's the
+    first working one by name at its address, is listed, or is downstream of a listed one, or has a
+    listed one on its every way to the point. A gauge's balance leaves out those at its own address,
+    and an offline gauge's is empty.
 13. A share is `all` exactly when none of the gauge's water can miss the point.
+14. An offline gauge is never listed as a flow to add or subtract.
+15. With no gauge offline, every answer is what README.md's four steps give, and no time goes on
+    stand-ins.
 
 ## Other rules
 - Reaches, junctions and gauges each have their own names, which are compared exactly, including
@@ -39,13 +50,16 @@
 - An `upstream` query with no limit may pay for every reach above it, and a query for inflow gauges
   may even with a limit. Neither pays for the rest of the network.
 - A query for inflow gauges doesn't crawl however many rounds of setting aside it takes, and `balance`
-  takes seconds on a chain of 100,000 braids with a gauge on every reach (but see the question above).
+  takes seconds on a chain of 100,000 braids with a working gauge on every reach. It needn't if braid
+  after braid has a gauge beyond the limit.
 - The limit says which gauges count, by their shortest distance. The ways that expose a gauge, set
   one aside or decide its share can be of any length.
 - Gauges at one junction but on different reaches have different addresses. So a gauge's balance can
   list another at distance 0.
 - `balance` takes the gauges in order of name, by bytes. Each of several at one address gets the same
   rows, and one with nothing above it gets none.
+- An offline stand-in is replaced even if it's beyond the limit, since its own stand-ins may have a
+  shorter way to the point. A gauge that stands in for several is listed once.
 - The library is imported from its source, and isn't a package.
 - Nothing can be removed or moved once it's added.
 - If a reach would close several circles, the refusal names one of them.
@@ -68,6 +82,7 @@
 - If those rows are good, every dead end has to be listed. Otherwise the command prints no answers,
   and exits with 1 after a line for each unlisted one, in order of name. The line names the junction
   and the first reach in the file that flows to it.
-- The mouths are read and checked after the reaches, and before the gauges.
+- The mouths are read and checked after the reaches, and before the gauges. The offline gauges are
+  read before a batch's queries, and are checked even for a command that they don't affect.
 - The command stops at the first bad row, gives its file and line, and prints no answers.
 - A batch answers its queries in the file's order, and one that finds nothing prints no row.
