@@ -14,6 +14,10 @@ pub fn place(edit placed: Placements, gauge: Gauge, number: Size) {
   _ = placed.put((gauge.address.offset, gauge.name), number)
 }
 
+pub fn unplace(edit placed: Placements, gauge: Gauge) {
+  _ = placed.remove((gauge.address.offset, gauge.name))
+}
+
 // Returns the lowest gauge that's at this offset or above it. Of several, it's the first by name.
 pub fn first_from(placed: Placements, low: Distance) -> Spot? {
   claim terminates

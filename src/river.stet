@@ -6,7 +6,7 @@ import ./drainage { can_miss }
 import ./flow { is_route }
 import ./inflow { Exposed }
 import ./network { Network }
-import ./placements { Placements, Spot, first_above, first_from, place }
+import ./placements { Placements, Spot, first_above, first_from, place, unplace }
 import ./search { Route, Stretch, Sum, flows, is_beyond, is_within }
 import ./survey { Scope }
 import ./terms
@@ -33,6 +33,10 @@ pub type Index {
   gauges: List<Gauge> = [],
   gauge_numbers: Map<Name, Size> = Map(),
   placements: List<Placements> = [],  // By link number.
+  offline: Set<Name> = Set(),
+  // The placements of just the working gauges, so that a query needn't step over the others. This
+  // is only made once a gauge is offline.
+  without_offline: List<Placements>? = none,
 }
   // Names and numbers match one to one.
   claim every name, n in @gauge_numbers { n < @gauges.size and @gauges[n].name == name }
@@ -74,6 +78,7 @@ pub fn Index.add_reach(edit self, reach: Reach) {
 
   @network.add(reach)
   @placements.push(SortedMap.new())
+  if edit @without_offline is some(working) { working.push(SortedMap.new()) }
 }
 
 // Adds a gauge on a reach that's already there. A refusal changes nothing.
@@ -100,6 +105,23 @@ pub fn Index.add_gauge(edit self, gauge: Gauge) {
   @gauges.push(gauge)
   @gauge_numbers[gauge.name] = number
   place(edit @placements[link], gauge, number)
+  if edit @without_offline is some(working) { place(edit working[link], gauge, number) }
+}
+
+// Records that a gauge has no reading, so that `inflow` and `balance` no longer list it. A gauge
+// can be marked twice, and a refusal changes nothing.
+pub fn Index.mark_offline(edit self, name: Str) {
+  number = @gauge_numbers.get(name) else fail UnknownGauge { name }
+  gauge = @gauges[number]
+  var working = @without_offline.take() else @placements
+  unplace(edit working[@network.link_numbers[gauge.address.reach]], gauge)
+  @without_offline = working
+  _ = @offline.add(gauge.name)
+}
+
+// The placements of the gauges that aren't offline.
+fn Index.working(self) -> [Placements] {
+  if @without_offline is some(working) { working } else { @placements }
 }
 
 // Returns the address of the gauge that has this name.
@@ -351,7 +373,8 @@ pub fn Index.inflow(self, point: Address, within: Distance? = none) -> List<Infl
 }
 
 // Returns the gauges whose flows are subtracted from this one's, to get what the river gains above
-// it. They're the inflow gauges of its address, with all the gauges at that address left out.
+// it. They're the inflow gauges of its address, with all the gauges at that address left out. An
+// offline gauge has none.
 pub fn Index.balance(self, name: Str, within: Distance? = none) -> List<Inflow> {
   claim terminates
   claim never panics
@@ -364,6 +387,8 @@ pub fn Index.balance(self, name: Str, within: Distance? = none) -> List<Inflow> 
   }
 
   point = @locate(name) else fail UnknownGauge { name }
+  if @offline.has(name) { return [] }
+
   @answer(Query { point, within, skips_point: true }, @network.link_numbers[point.reach])
 }
 
@@ -394,7 +419,7 @@ fn Index.answer(self, query: Query, link: Size) -> List<Inflow> {
   base = @network.links[link].length - query.point.offset
   scope = Scope { outlet: link, base, within: query.within }
   proof placements_fit(self)
-  chosen = inflow.choose(@network, @placements, scope)
+  chosen = inflow.choose(@network, @working(), scope)
   var found = chosen.map(item => Inflow {
     gauge: @gauges[item.spot.gauge],
     distance: item.distance,
@@ -415,9 +440,9 @@ fn Index.nearest(self, query: Query, link: Size) -> Spot? {
   claim @is_lowest(link, query.lowest_offset(), result)
 
   if query.skips_point {
-    first_above(@placements[link], query.point.offset)
+    first_above(@working()[link], query.point.offset)
   } else {
-    first_from(@placements[link], query.point.offset)
+    first_from(@working()[link], query.point.offset)
   }
 }
 

@@ -534,3 +534,46 @@ test "balances agree with the model" (seed: u64) {
     expect index.balance(gauge.name, limit) == inflow_model(reaches, others, gauge.address, limit)
   }
 }
+
+fn with_offline(take index: Index, names: [Name]) -> Index {
+  for name in names { index.mark_offline(name) }
+  index
+}
+
+test "an offline gauge is still on the river, but is in no sum and has no balance" {
+  index = with_offline(braid(), ["m", "h", "m"])
+  expect listed(index, at("mouth", 0)) == "m=2 s=7 h=9 l=11"
+  expect index.locate("m") == at("mouth", 2) and index.gauge_names() == ["h", "l", "m", "s"]
+  expect inflows(index, at("mouth", 0)) == "s=7:all l=11:all"
+  expect balance_of(index, each("m", "l")) == ""
+}
+
+test "only a gauge can be offline, and a refusal leaves no trace" {
+  var index = braid()
+  expect index.mark_offline("mouth") fails UnknownGauge { name: "mouth" }
+  expect index.mark_offline(each("", "M", "m ")) fails UnknownGauge { .. }
+  expect index.offline.is_empty() and index.without_offline is none
+}
+
+test "the first working gauge at an address stands in, or else the next up the reach" {
+  index = index_of(braid_reaches, [
+    ("c", "head", 1),
+    ("b", "head", 1),
+    ("Z", "head", 1),
+    ("a", "head", 2),
+  ])
+  for (offline, stand_in) in [(1, "b"), (2, "c"), (3, "a")] {
+    found =
+      with_offline(index, [Name("Z"), "b", "c"][..offline]).inflow(at(each("head", "mouth"), 0))
+    expect found.map(item => Text(item.gauge.name)) == [stand_in]
+  }
+}
+
+test "reaches and gauges can be added after a gauge has gone offline" {
+  var index = with_offline(braid(), ["h"])
+  index.add_reach(Reach { name: "rill", from: "moor", to: "spring", length: 2 })
+  index.add_gauge(Gauge { name: "peat", address: at("rill", 1) })
+  expect balance_of(index, "l") == "peat=12:part"
+  index.add_gauge(Gauge { name: "spare", address: at("head", 1) })
+  expect balance_of(index, "l") == "spare=2:part"
+}
