@@ -29,8 +29,14 @@ type Choice {
   exposed: List<Exposed> = [],
 }
 
-// Returns the inflow gauges of a point, given that none is on its own link.
-pub fn choose(network: Network, placements: [Placements], scope: Scope) -> List<Exposed> {
+// Returns the inflow gauges of a point, given that none is on its own link. The junctions in
+// `opened` count as open from the start.
+pub fn choose(
+  network: Network,
+  placements: [Placements],
+  scope: Scope,
+  take opened: List<Size> = [],
+) -> List<Exposed> {
   proved require scope.is_in(network), fit(network, placements)
   claim terminates
   claim never panics
@@ -40,6 +46,7 @@ pub fn choose(network: Network, placements: [Placements], scope: Scope) -> List<
 
   var survey = Survey.new(network, scope)
   var choice = Choice { to_open: [network.links[scope.outlet].from] }
+  choice.to_open.append(opened)
   while not choice.is_settled() {
     invariant survey.is_sound(network) and survey.scope == scope
     invariant choice.is_sound(network, placements, survey)

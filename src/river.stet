@@ -8,6 +8,7 @@ import ./inflow { Exposed }
 import ./network { Network }
 import ./placements { Placements, Spot, first_above, first_from, place, unplace }
 import ./search { Route, Stretch, Sum, flows, is_beyond, is_within }
+import ./stand_ins
 import ./survey { Scope }
 import ./terms
 
@@ -108,7 +109,7 @@ pub fn Index.add_gauge(edit self, gauge: Gauge) {
   if edit @without_offline is some(working) { place(edit working[link], gauge, number) }
 }
 
-// Records that a gauge has no reading, so that `inflow` and `balance` no longer list it. A gauge
+// Records that a gauge has no reading, so that `inflow` and `balance` list its stand-ins. A gauge
 // can be marked twice, and a refusal changes nothing.
 pub fn Index.mark_offline(edit self, name: Str) {
   number = @gauge_numbers.get(name) else fail UnknownGauge { name }
@@ -419,7 +420,7 @@ fn Index.answer(self, query: Query, link: Size) -> List<Inflow> {
   base = @network.links[link].length - query.point.offset
   scope = Scope { outlet: link, base, within: query.within }
   proof placements_fit(self)
-  chosen = inflow.choose(@network, @working(), scope)
+  chosen = inflow.choose(@network, @working(), scope, @proposed_feet(query, scope))
   var found = chosen.map(item => Inflow {
     gauge: @gauges[item.spot.gauge],
     distance: item.distance,
@@ -432,6 +433,17 @@ fn Index.answer(self, query: Query, link: Size) -> List<Inflow> {
   found
 }
 
+// Returns the junctions just below a query's rows, once stand-ins have replaced the offline ones.
+// The point's own link has no working gauge that counts.
+fn Index.proposed_feet(self, query: Query, scope: Scope) -> List<Size> {
+  if @offline.is_empty() or not is_within(scope.base, scope.within) { return [] }
+
+  // An offline gauge on that link is replaced by its balance, which has no limit.
+  within = if query.first_of(@placements[scope.outlet]) is none { scope.within } else { none }
+  rows = inflow.choose(@network, @placements, Scope { ..scope, within })
+  stand_ins.propose(@network, @placements, @working(), scope, rows)
+}
+
 // Returns the first gauge that counts on the point's own link.
 fn Index.nearest(self, query: Query, link: Size) -> Spot? {
   proved require @is_on(query, link)
@@ -439,11 +451,11 @@ fn Index.nearest(self, query: Query, link: Size) -> Spot? {
   claim never panics
   claim @is_lowest(link, query.lowest_offset(), result)
 
-  if query.skips_point {
-    first_above(@working()[link], query.point.offset)
-  } else {
-    first_from(@working()[link], query.point.offset)
-  }
+  query.first_of(@working()[link])
+}
+
+fn Query.first_of(self, placed: Placements) -> Spot? {
+  if @skips_point { first_above(placed, @point.offset) } else { first_from(placed, @point.offset) }
 }
 
 // The rules for a list of inflow gauges.

@@ -449,12 +449,22 @@ fn always_passes(reaches: [Reach], from: Address, point: Address) -> Bool {
   not below.is_empty() and below.all(r => always_passes(reaches, at(r.name, r.length), point))
 }
 
-// Follows the four steps of README.md, round by round, and tries every route.
+fn with_share(reaches: [Reach], found: Found, point: Address) -> Inflow {
+  Inflow {
+    gauge: found.gauge,
+    distance: found.distance,
+    share: if always_passes(reaches, found.gauge.address, point) { :all } else { :part },
+  }
+}
+
+// Follows the four steps of README.md, round by round, and tries every route. The `proposed` gauges
+// count as exposed.
 fn inflow_model(
   reaches: [Reach],
   gauges: [Gauge],
   point: Address,
   within: Distance?,
+  proposed: [Gauge] = [],
 ) -> List<Inflow> {
   upstream = model(reaches, gauges, point, within)
   var there = upstream.filter(
@@ -465,7 +475,7 @@ fn inflow_model(
   loop {
     exposed = there.filter(f => {
       others = there.filter(other => other != f).map(other => other.gauge.address)
-      gets_past(reaches, f.gauge.address, point, others)
+      proposed.has(f.gauge) or gets_past(reaches, f.gauge.address, point, others)
     })
 
     left = there.filter(
@@ -473,13 +483,7 @@ fn inflow_model(
         above => above != f and gets_past(reaches, above.gauge.address, f.gauge.address, [])
       )
     )
-    if left == there {
-      return exposed.map(f => Inflow {
-        gauge: f.gauge,
-        distance: f.distance,
-        share: if always_passes(reaches, f.gauge.address, point) { :all } else { :part },
-      })
-    }
+    if left == there { return exposed.map(f => with_share(reaches, f, point)) }
 
     there = left
   }
@@ -576,4 +580,112 @@ test "reaches and gauges can be added after a gauge has gone offline" {
   expect balance_of(index, "l") == "peat=12:part"
   index.add_gauge(Gauge { name: "spare", address: at("head", 1) })
   expect balance_of(index, "l") == "spare=2:part"
+}
+
+test "a stand-in above a braid displaces the other channel's gauge, or water would count twice" {
+  expect inflows(with_offline(braid(), ["l"]), at("mouth", 3)) == "h=6:all"
+  expect inflows(with_offline(braid(), ["l", "s"]), at("mouth", 3)) == "h=6:all"
+  expect inflows(with_offline(braid(), ["l", "h"]), at("mouth", 3)) == "s=4:all"
+}
+
+test "a working gauge comes back if the one that set it aside goes, and no row accounts for it" {
+  index = index_of(braid_reaches, [("weir", "head", 1), ("mill", "long", 1), ("quay", "mouth", 1)])
+  expect inflows(with_offline(index, ["weir"]), at("mouth", 3)) == "mill=3:all"
+  expect inflows(with_offline(index, ["quay"]), at("mouth", 0), within: 9) == "weir=9:all"
+  expect inflows(with_offline(index, ["quay"]), at("mouth", 0), within: 8) == "mill=6:all"
+}
+
+// A creek joins the long channel above the mill. The weir sets the mill aside, which exposes the
+// pool.
+fn braid_with_creek() -> Index {
+  index_of(
+    [
+      ("head", "spring", "split", 10),
+      ("short", "split", "join", 3),
+      ("long1", "split", "mid", 3),
+      ("long2", "mid", "join", 2),
+      ("creek", "bog", "mid", 2),
+      ("mouth", "join", "sea", 5),
+    ],
+    [("weir", "head", 9), ("mill", "long2", 1), ("pool", "creek", 1), ("quay", "mouth", 1)],
+  )
+}
+
+test "the other rows stay as they are, even one that only the offline gauge exposed" {
+  expect inflows(braid_with_creek(), at("mouth", 5)) == "pool=3:all weir=12:all"
+  expect inflows(with_offline(braid_with_creek(), ["weir"]), at("mouth", 5)) == "pool=3:all"
+}
+
+test "stand-ins are chosen with no limit, and then left out if they're beyond it" {
+  expect balance_of(braid_with_creek(), "quay", within: 10) == "mill=5:all"
+  index = with_offline(braid_with_creek(), ["quay"])
+  expect inflows(index, at("mouth", 0), within: 10) == "pool=8:all"
+}
+
+// Returns a working gauge itself, or an offline one's stand-ins, as README.md words them.
+fn stand_ins_model(
+  reaches: [Reach],
+  gauges: [Gauge],
+  working: [Gauge],
+  gauge: Gauge,
+) -> List<Gauge> {
+  if working.has(gauge) { return [gauge] }
+
+  beside = working.filter(other => other.address == gauge.address)
+  if beside.min_by(other => other.name[..]) is some(first) { return [first] }
+
+  others = gauges.filter(other => other.address != gauge.address)
+  inflow_model(reaches, others, gauge.address, none)
+    .flat_map(item => stand_ins_model(reaches, gauges, working, item.gauge))
+}
+
+// Whether these rows count no water twice, and drop none of `upstream` without cause.
+fn keeps_the_rules(reaches: [Reach], rows: [Found], upstream: [Found], point: Address) -> Bool {
+  addresses = rows.map(row => row.gauge.address)
+  addresses.all(low => addresses.count(high => gets_past(reaches, high, low, [])) == 1)
+    and upstream.all(
+      f => addresses.any(high => gets_past(reaches, high, f.gauge.address, []))
+        or not gets_past(reaches, f.gauge.address, point, addresses)
+    )
+}
+
+fn offline_model(
+  reaches: [Reach],
+  gauges: [Gauge],
+  offline: [Name],
+  point: Address,
+  within: Distance?,
+) -> List<Inflow> {
+  working = gauges.filter(gauge => not offline.has(gauge.name))
+  proposed = inflow_model(reaches, gauges, point, within)
+    .flat_map(item => stand_ins_model(reaches, gauges, working, item.gauge))
+  upstream = model(reaches, working, point, within)
+  rows = upstream.filter(f => proposed.has(f.gauge))
+  if not keeps_the_rules(reaches, rows, upstream, point) {
+    return inflow_model(reaches, working, point, within, proposed)
+  }
+
+  rows.map(f => with_share(reaches, f, point))
+}
+
+test "inflow gauges and balances agree with the model when some gauges are offline" (seed: u64) {
+  var rng = random.new(seed)
+  reaches = tangle(edit rng)
+  gauges = some_gauges(edit rng, reaches)
+  offline = gauges[..rng.below(gauges.size + 1)].map(gauge => gauge.name)
+  index = with_offline(shuffled_index(edit rng, reaches, gauges), offline)
+  limits: List<Distance?> = [none, Distance(rng.below(12))]
+  for limit in limits {
+    for reach in reaches {
+      point = any_address(edit rng, [reach])
+      expect index.inflow(point, limit) == offline_model(reaches, gauges, offline, point, limit)
+    }
+
+    for name in offline { expect index.balance(name, limit).is_empty() }
+    for gauge in gauges[offline.size..] {
+      others = gauges.filter(other => other.address != gauge.address)
+      expect index.balance(gauge.name, limit)
+        == offline_model(reaches, others, offline, gauge.address, limit)
+    }
+  }
 }

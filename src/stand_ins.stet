@@ -1,0 +1,38 @@
+// Replaces the offline gauges in an answer by their stand-ins.
+//
+// On a braid, a stand-in can be upstream of another row, and a row that goes can leave a working
+// gauge unaccounted for. So the rows are only proposed here. `inflow.choose` starts from them, and
+// changes nothing unless one of those has happened.
+import ./inflow { Exposed, fit }
+import ./network { Network }
+import ./placements { Placements, first_from }
+import ./search { is_within }
+import ./survey { Scope, Survey }
+
+// Returns the junction at the foot of each row's link, once the rows are all working gauges within
+// the limit. `rows` were chosen from `all` the gauges.
+pub fn propose(
+  network: Network,
+  all: [Placements],
+  working: [Placements],
+  scope: Scope,
+  take rows: List<Exposed>,
+) -> List<Size> {
+  var survey = Survey.new(network, scope), feet = Set<Size>(), replaced = Set<Size>()
+  while rows.pop() is some(row) {
+    link = network.links[row.link]
+    survey.extend_to(network, link.to)
+
+    // If the survey stopped short of it, then it and all that's above it are beyond the limit.
+    foot = survey.done.get(link.to) else continue
+    if first_from(working[row.link], 0) is some(spot) {
+      if is_within(foot.distance + spot.offset, scope.within) { _ = feet.add(link.to) }
+    } else if replaced.add(link.from) {
+      // This is the balance of the link's highest gauge, which lists the same gauges for every link
+      // from that junction.
+      rows.append(inflow.choose(network, all, Scope { outlet: row.link, base: 0, within: none }))
+    }
+  }
+
+  feet.keys()
+}
