@@ -9,9 +9,10 @@ import ./tables
 
 // Finds the gauges that are upstream of a point in a river network.
 data Options {
-  reaches: cli.File,  // CSV with the columns reach, from, to and length
-  gauges: cli.File,   // CSV with the columns gauge, reach and offset
-  mouths: cli.File?,  // CSV with the column junction, which has to list exactly the dead ends
+  reaches: cli.File,   // CSV with the columns reach, from, to and length
+  gauges: cli.File,    // CSV with the columns gauge, reach and offset
+  mouths: cli.File?,   // CSV with the column junction, which has to list exactly the dead ends
+  offline: cli.File?,  // CSV with the column gauge, which lists those that have no reading
   command: Command,
 }
 
@@ -19,6 +20,7 @@ Options is cli.Cli {
   reaches as "--reaches FILE",
   gauges as "--gauges FILE",
   mouths as "--mouths FILE",
+  offline as "--offline FILE",
   command as "COMMAND"
 }
 
@@ -76,6 +78,10 @@ fn load(options: Options) -> Index {
   read_table(options.reaches, text => tables.add_reaches(edit index, text))
   if options.mouths is some(file) { check_mouths(index, file) }
   read_table(options.gauges, text => tables.add_gauges(edit index, text))
+  if options.offline is some(file) {
+    read_table(file, text => tables.mark_offline(edit index, text))
+  }
+
   index
 }
 

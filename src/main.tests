@@ -441,3 +441,142 @@ test "balance prints just its header with no gauges, and nothing if it's refused
     expect result.exit_code == 2 and result.stdout == ""
   })
 }
+
+const with_offline = "--reaches reaches.csv --gauges gauges.csv --offline o.csv"
+
+const valley_gauges =
+  "top,upper,8 dam,upper,2 ford,brook,1 town,middle,1 pool,creek,7.5 quay,lower,1"
+
+fn write_offline(rows: Str) { write_table("o.csv", "gauge", rows) }
+
+// A river with two tributaries, on which `town` is offline.
+fn with_valley(scene: fn()) {
+  with_tool(() => {
+    write_reaches(
+      "upper,spring,fork,10 brook,bog,fork,4 middle,fork,bend,6 creek,tarn,bend,9 lower,bend,sea,5"
+    )
+    write_gauges(valley_gauges)
+    write_offline("town")
+    scene()
+  })
+}
+
+test "inflow lists an offline gauge's stand-ins among the other rows" with scenarios {
+  with_valley(() => {
+    expect run_command("{with_offline} inflow lower 2") == CommandResult {
+      stdout: inflow_header + "ford,brook,1,10,all\npool,creek,7.5,10.5,all\ndam,upper,2,11,all\n",
+    }
+  })
+}
+
+test "an offline stand-in is replaced in turn, and one with none above it goes" with scenarios {
+  with_valley(() => {
+    scenarios.write_file("o.csv", "note,gauge\nice,town\n, dam\nice,pool\nflood,town\n")
+    expect run_command("{with_offline} inflow lower 2")
+      == CommandResult { stdout: inflow_header + "ford,brook,1,10,all\ntop,upper,8,17,all\n" }
+  })
+}
+
+test "the first working gauge at the same address stands in" with scenarios {
+  with_valley(() => {
+    write_gauges("{valley_gauges} spare,middle,1 annex,middle,1")
+    write_offline("annex")
+    expect run_command("{with_offline} inflow lower 2")
+      == CommandResult { stdout: inflow_header + "spare,middle,1,4,all\npool,creek,7.5,10.5,all\n" }
+  })
+}
+
+test "batch --inflow leaves out a stand-in that's beyond the limit" with scenarios {
+  with_valley(() => {
+    write_queries("at,middle,1, edge,lower,2,10 tight,lower,2,9.999999 sea,lower,0,")
+    expect run_command("{with_offline} batch q.csv --inflow") == CommandResult {
+      stdout: """
+        query,gauge,reach,offset,distance,share
+        at,ford,brook,1,6,all
+        at,dam,upper,2,7,all
+        edge,ford,brook,1,10,all
+        sea,quay,lower,1,1,all
+
+        """,
+    }
+  })
+}
+
+test "balance lists stand-ins, and gives an offline gauge no rows" with scenarios {
+  with_valley(() => {
+    expect run_command("{with_offline} balance") == CommandResult {
+      stdout: """
+        query,gauge,reach,offset,distance,share
+        dam,top,upper,8,6,all
+        quay,ford,brook,1,11,all
+        quay,pool,creek,7.5,11.5,all
+        quay,dam,upper,2,12,all
+
+        """,
+    }
+  })
+}
+
+test "a gauge that an offline one's balance sets aside doesn't stand in" with scenarios {
+  with_tool(() => {
+    write_gauges("weir,head,1 mill,long,6 bridge,mouth,2.5")
+    write_offline("bridge")
+    expect run_command("{with_offline} inflow mouth 0")
+      == CommandResult { stdout: inflow_header + "weir,head,1,9,all\n" }
+  })
+}
+
+test "upstream and plain batch still list offline gauges" with scenarios {
+  with_valley(() => {
+    write_offline("town ford")
+    expect run_command("{with_offline} upstream lower 2 --within 11") == CommandResult {
+      stdout: """
+        gauge,reach,offset,distance
+        town,middle,1,4
+        ford,brook,1,10
+        pool,creek,7.5,10.5
+        dam,upper,2,11
+
+        """,
+    }
+
+    write_queries("sea,lower,0,")
+    answer = run_command("{with_offline} batch q.csv")
+    expect answer.stdout.contains("sea,town,") and answer == run_command("{both_files} batch q.csv")
+  })
+}
+
+test "an offline file with just its header changes no answer" with scenarios {
+  with_valley(() => {
+    scenarios.write_file("o.csv", "gauge\n")
+    write_queries("bend,lower,2,")
+    command = each("inflow lower 2", "batch q.csv --inflow", "balance")
+    answer = run_command("{with_offline} {command}")
+    expect answer.stdout.contains("town,middle") and answer == run_command("{both_files} {command}")
+  })
+}
+
+test "a bad offline file is refused by every command" with scenarios {
+  with_valley(() => {
+    write_queries("bend,lower,2,")
+    command =
+      "{with_offline} {each("inflow lower 2", "upstream lower 2", "batch q.csv", "balance")}"
+    write_offline("town Dam")
+    expect run_command(command) == refused("o.csv: line 3: there's no gauge named Dam")
+    write_table("o.csv", "gauge,note", "town, ,ice")
+    expect run_command(command) == refused("o.csv: line 3: gauge can't be blank")
+    scenarios.write_file("o.csv", "town\n")
+    expect run_command(command) == refused("o.csv: line 1: the header has no column named gauge")
+  })
+}
+
+test "the offline file is read after the gauges, and before the queries" with scenarios {
+  with_tool(() => {
+    write_queries("lost,nile,0,")
+    expect run_command("{with_offline} batch q.csv")
+      == CommandResult { exit_code: 2, stderr: "river: o.csv: no such file or folder\n" }
+    write_gauges("lost,nile,0")
+    expect run_command("{with_offline} batch q.csv")
+      == refused("gauges.csv: line 2: there's no reach named nile")
+  })
+}

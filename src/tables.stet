@@ -7,6 +7,7 @@ import ./terms { shown }
 data ReachRow is csv.Csv { reach: Name, from: Name, to: Name, length: GivenLength }
 data GaugeRow is csv.Csv { gauge: Name, reach: Name, offset: GivenDistance }
 data MouthRow is csv.Csv { junction: Name }
+data OfflineRow is csv.Csv { gauge: Name }
 data QueryRow is csv.Csv { query: Name, reach: Name, offset: GivenDistance, within: GivenDistance? }
 
 pub data Query { name: Name, point: Address, within: Distance? }
@@ -16,7 +17,7 @@ pub BadTable is Shown {
   fn text(self) -> Text { "line {@line}: {@message}" }
 }
 
-// Both of these stop at the first row that's wrong, and leave the rows above it in the index.
+// These three stop at the first row that's wrong, and leave the rows above it in the index.
 pub fn add_reaches(edit index: Index, text: Str) {
   each_row<ReachRow>(text, row => {
     index.add_reach(Reach { name: row.reach, from: row.from, to: row.to, length: row.length.value })
@@ -30,6 +31,10 @@ pub fn add_gauges(edit index: Index, text: Str) {
       address: Address { reach: row.reach, offset: row.offset.value },
     })
   })
+}
+
+pub fn mark_offline(edit index: Index, text: Str) {
+  each_row<OfflineRow>(text, row => index.mark_offline(row.gauge))
 }
 
 // Stops at the first row that isn't a dead end.
