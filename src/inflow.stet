@@ -27,6 +27,7 @@ type Choice {
   to_open: List<Size>,
   to_shade: List<Size> = [],
   exposed: List<Exposed> = [],
+  opens_below: Bool = false,  // Whether to open all that's below an open junction.
 }
 
 // Returns the inflow gauges of a point, given that none is on its own link. The junctions in
@@ -47,33 +48,75 @@ pub fn choose(
   var survey = Survey.new(network, scope)
   var choice = Choice { to_open: [network.links[scope.outlet].from] }
   choice.to_open.append(opened)
-  while not choice.is_settled() {
-    invariant survey.is_sound(network) and survey.scope == scope
-    invariant choice.is_sound(network, placements, survey)
-    invariant choice.open.size + choice.shaded.size <= 2 * network.junctions.size
-    decreases (
-      2 * network.junctions.size - choice.open.size - choice.shaded.size,
-      choice.to_open.size + choice.to_shade.size,
-    )
-
-    if choice.to_shade.is_empty() {
-      spec earlier = survey
-      survey.extend_to(network, choice.to_open[choice.to_open.size - 1])
-      proof survives_extension(network, placements, choice, earlier, survey)
-      choice.open_next(network, placements, survey)
-    } else {
-      choice.shade_next(network, proof_only(placements), survey)
-    }
-
-    proof pigeonhole_in_range(choice.open.keys(), at => at, 0, network.junctions.size)
-    proof pigeonhole_in_range(choice.shaded.keys(), at => at, 0, network.junctions.size)
-  }
+  choice.settle(network, placements, edit survey)
 
   chosen = choice.exposed.filter(item => not choice.shaded.has(network.links[item.link].from))
   proof listed_are_right(network, placements, survey, choice, chosen)
   proof listed_are_apart(network, placements, survey, choice, chosen)
   proof listed_drop_none(network, placements, survey, choice, chosen)
   chosen
+}
+
+// Whether some gauge that isn't exposed might be, if there were more gauges to set others aside,
+// within the limit or beyond it. At most, they'd open every junction that's below an open one.
+pub fn could_expose_more(network: Network, placements: [Placements], scope: Scope) -> Bool {
+  proved require scope.is_in(network), fit(network, placements)
+
+  var survey = Survey.new(network, scope)
+  var choice = Choice { to_open: [network.links[scope.outlet].from] }
+  choice.settle(network, placements, edit survey)
+  exposed = choice.exposed.size
+
+  choice.opens_below = true
+  for at in choice.open {
+    if survey.done.get(at) is some(place) { choice.to_open.append(ends(network, place.ways)) }
+  }
+
+  choice.settle(network, placements, edit survey)
+
+  // If one junction beyond the survey is open, then any of them could be.
+  if choice.open.any(at => not survey.done.has(at)) {
+    choice.to_open.append(ends(network, survey.ways_in()))
+    choice.settle(network, placements, edit survey)
+  }
+
+  choice.exposed.size > exposed
+}
+
+// Returns the junctions that these links flow to.
+fn ends(network: Network, links: [Size]) -> List<Size> {
+  proved require every n in links { n < network.links.size }
+
+  links.map(n => network.links[n].to)
+}
+
+// Opens and shades junctions until there are no more.
+fn Choice.settle(edit self, network: Network, placements: [Placements], edit survey: Survey) {
+  proved require survey.is_sound(network),
+    fit(network, placements),
+    @is_sound(network, placements, survey)
+
+  while not @is_settled() {
+    invariant survey.is_sound(network) and survey.scope == old survey.scope
+    invariant @is_sound(network, placements, survey)
+    invariant @open.size + @shaded.size <= 2 * network.junctions.size
+    decreases (
+      2 * network.junctions.size - @open.size - @shaded.size,
+      @to_open.size + @to_shade.size,
+    )
+
+    if @to_shade.is_empty() {
+      spec earlier = survey
+      survey.extend_to(network, @to_open[@to_open.size - 1])
+      proof survives_extension(network, placements, self, earlier, survey)
+      @open_next(network, placements, survey)
+    } else {
+      @shade_next(network, proof_only(placements), survey)
+    }
+
+    proof pigeonhole_in_range(@open.keys(), at => at, 0, network.junctions.size)
+    proof pigeonhole_in_range(@shaded.keys(), at => at, 0, network.junctions.size)
+  }
 }
 
 fn Choice.is_settled(self) -> Bool { @to_open.is_empty() and @to_shade.is_empty() }
@@ -94,6 +137,8 @@ fn Choice.open_next(edit self, network: Network, placements: [Placements], surve
 
   // If the survey stopped short of it, then it and all that's above it are beyond the limit.
   place = survey.done.get(at) else return
+  if @opens_below { @to_open.append(ends(network, place.ways)) }
+
   inflows = network.junctions[at].inflows
   for count, link in inflows {
     invariant @open.has(at) and @open.size > old @open.size and @shaded.size == old @shaded.size
@@ -183,7 +228,7 @@ fn Choice.shade_next(
   }
 
   @to_open.push(at)
-  @to_shade.append(ways.map(way => network.links[way].to))
+  @to_shade.append(ends(network, ways))
 }
 
 // Whether each link has its placements, whose gauges are all on it.

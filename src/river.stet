@@ -436,7 +436,8 @@ fn Index.answer(self, query: Query, link: Size) -> List<Inflow> {
 // Returns the junctions just below a query's rows, once stand-ins have replaced the offline ones.
 // The point's own link has no working gauge that counts.
 fn Index.proposed_feet(self, query: Query, scope: Scope) -> List<Size> {
-  if @offline.is_empty() or not is_within(scope.base, scope.within) { return [] }
+  // Stand-ins cost a balance each, and only matter if one of the rows wouldn't be exposed anyway.
+  if @offline.is_empty() or not inflow.could_expose_more(@network, @working(), scope) { return [] }
 
   // An offline gauge on that link is replaced by its balance, which has no limit.
   within = if query.first_of(@placements[scope.outlet]) is none { scope.within } else { none }

@@ -618,8 +618,12 @@ test "the other rows stay as they are, even one that only the offline gauge expo
 
 test "stand-ins are chosen with no limit, and then left out if they're beyond it" {
   expect balance_of(braid_with_creek(), "quay", within: 10) == "mill=5:all"
-  index = with_offline(braid_with_creek(), ["quay"])
+  var index = with_offline(braid_with_creek(), ["quay"])
   expect inflows(index, at("mouth", 0), within: 10) == "pool=8:all"
+
+  // With this limit, even the top of the braid is beyond it.
+  index.add_gauge(Gauge { name: "ford", address: at("creek", 0) })
+  expect inflows(index, at("mouth", 0), within: 7) == "ford=7:all"
 }
 
 // Returns a working gauge itself, or an offline one's stand-ins, as README.md words them.

@@ -54,6 +54,9 @@ pub type Survey {
 // Whether every junction within the limit is done.
 pub fn Survey.is_complete(self) -> Bool { @near.is_empty() }
 
+// Returns the links from junctions that aren't done to those that are.
+pub fn Survey.ways_in(self) -> List<Size> { @waiting.values().flat_map(known => known.ways) }
+
 pub fn Survey.new(network: Network, scope: Scope) -> Survey {
   proved require scope.is_in(network)
   claim terminates

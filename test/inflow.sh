@@ -104,3 +104,48 @@ balance_rows 'for (i = 0; i < n; i++) {
   print "c" i, "low0", "inlet", 1, 3, "part"
   print "low" i, "high0", "inlet", 2, 1, "all"
 }' | expect_rows balance
+
+# Writes offline.csv, with the gauges whose names match a pattern.
+offline() { awk -F, "NR == 1 || \$1 ~ /$1/ { print \$1 }" gauges.csv > offline.csv; }
+
+echo "that lake, with all the gauges at the lower address offline"
+offline '^low|^high0$'
+balance_rows 'for (i = 0; i < n; i++) print "c" i, "high1", "inlet", 2, 4, "part"' |
+  expect_rows --offline offline.csv balance
+
+echo "a chain of braids, with a gauge offline in each"
+network "$chain"
+offline '^l'
+balance_rows 'for (i = 1; i < n; i++) for (k = 0; k < 2; k++) {
+  print (k ? "m" : "u") (i - 1), "u" i, "upper" i, 1, 4, "part"
+  print (k ? "m" : "u") (i - 1), "m" i, "main" i, 8, 9, "part"
+}' > whole
+expect_rows --offline offline.csv balance < whole
+awk -F, '$5 <= 4' whole | expect_rows --offline offline.csv balance --within 4
+
+# The weir at the top sets the dam aside, which exposes the pool. Only replacing every gauge finds that.
+echo "a chain of braids that are all offline"
+network "$chain"'
+reach("mouth", "j0", "sea", 1); reach("head", "spring", "split", 1); gauge("weir", "head", 1)
+reach("short", "split", "j" n, 1); reach("long1", "split", "mid", 1); reach("long2", "mid", "j" n, 1)
+reach("creek", "bog", "mid", 1); gauge("dam", "long2", 1); gauge("pool", "creek", 1)'
+offline '^[lmuw]'
+echo "pool,creek,1,$((4 * n + 3)),all" | expect_rows --offline offline.csv inflow mouth 0
+
+echo "a chain of braids, in each of which one channel has no gauge, and every other gauge is offline"
+network 'for (i = 0; i < n; i++) {
+  reach("left" i, "j" (i + 1), "j" i, 1); gauge("g" i, "left" i, 1)
+  reach("right" i, "j" (i + 1), "j" i, 2)
+}'
+offline '[13579]$'
+balance_rows 'for (i = 2; i < n; i += 2) print "g" (i - 2), "g" i, "left" i, 1, 2, "part"' |
+  expect_rows --offline offline.csv balance --within 3
+
+echo "a canal with many sluices to a drain, of which one in ten is offline"
+network 'for (i = 0; i < n; i++) {
+  reach("canal" i, "c" (i + 1), "c" i, 1); reach("drain" i, "d" (i + 1), "d" i, 1)
+  reach("sluice" i, "c" (i + 1), "d" (i + 1), 1); gauge("g" i, "sluice" i, 1)
+}'
+offline '0$'
+rows 'for (i = 0; i < n; i++) if (i % 10) print "g" i, "sluice" i, 1, i + 2, "all"' -k4,4n |
+  expect_rows --offline offline.csv inflow drain0 0
