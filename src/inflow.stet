@@ -39,6 +39,7 @@ pub fn choose(
   take opened: List<Size> = [],
 ) -> List<Exposed> {
   proved require scope.is_in(network), fit(network, placements)
+  proved require every at in opened { at < network.junctions.size }
   claim terminates
   claim never panics
   claim every item in result { is_right(network, placements, scope, item) }
@@ -61,6 +62,8 @@ pub fn choose(
 // within the limit or beyond it. At most, they'd open every junction that's below an open one.
 pub fn could_expose_more(network: Network, placements: [Placements], scope: Scope) -> Bool {
   proved require scope.is_in(network), fit(network, placements)
+  claim terminates
+  claim never panics
 
   var survey = Survey.new(network, scope)
   var choice = Choice { to_open: [network.links[scope.outlet].from] }
@@ -76,7 +79,7 @@ pub fn could_expose_more(network: Network, placements: [Placements], scope: Scop
 
   // If one junction beyond the survey is open, then any of them could be.
   if choice.open.any(at => not survey.done.has(at)) {
-    choice.to_open.append(ends(network, survey.ways_in()))
+    choice.to_open.append(ends(network, survey.ways_in(proof_only(network))))
     choice.settle(network, placements, edit survey)
   }
 
@@ -95,7 +98,13 @@ fn Choice.settle(edit self, network: Network, placements: [Placements], edit sur
   proved require survey.is_sound(network),
     fit(network, placements),
     @is_sound(network, placements, survey)
+  claim terminates
+  claim never panics
+  claim survey.is_sound(network), survey.scope == old survey.scope
+  claim @is_sound(network, placements, survey), @is_settled()
 
+  proof pigeonhole_in_range(@open.keys(), at => at, 0, network.junctions.size)
+  proof pigeonhole_in_range(@shaded.keys(), at => at, 0, network.junctions.size)
   while not @is_settled() {
     invariant survey.is_sound(network) and survey.scope == old survey.scope
     invariant @is_sound(network, placements, survey)

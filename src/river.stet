@@ -58,9 +58,29 @@ pub type Index {
         and @gauges[entry.value].name == entry.key.1
     }
   }
+  // Only gauges are offline, and just the others are placed a second time.
+  claim every name in @offline { @gauge_numbers.has(name) and @without_offline is not none }
+  claim if @without_offline is some(working) {
+    working.size == @network.links.size
+      and (every placed in working { placed.is_valid() and placed.size <= @gauge_numbers.size })
+      and (every n, gauge in @gauges {
+        @offline.has(gauge.name)
+          or (@network.link_numbers.get(gauge.address.reach) is some(link)
+            and working[link].get((gauge.address.offset, gauge.name)) == n)
+      })
+      and every link, placed in working {
+        every entry in placed.entries() {
+          entry.value < @gauges.size
+            and @gauges[entry.value].address.reach == @network.links[link].name
+            and @gauges[entry.value].address.offset == entry.key.0
+            and @gauges[entry.value].name == entry.key.1
+            and not @offline.has(@gauges[entry.value].name)
+        }
+      }
+  }
 
 pub fn Index.new() -> Index {
-  claim result.network.links.is_empty() and result.gauges.is_empty()
+  claim result.network.links.is_empty() and result.gauges.is_empty() and result.offline.is_empty()
 
   Index {}
 }
@@ -76,6 +96,8 @@ pub fn Index.add_reach(edit self, reach: Reach) {
   claim if succeeds {
     @network.reaches() == (old @network).reaches() + [reach] and @gauges == old @gauges
   }
+
+  claim identical(@offline, old @offline)
 
   @network.add(reach)
   @placements.push(SortedMap.new())
@@ -99,6 +121,8 @@ pub fn Index.add_gauge(edit self, gauge: Gauge) {
     @gauges == old @gauges + [gauge] and identical(@network, old @network)
   }
 
+  claim identical(@offline, old @offline)
+
   if @gauge_numbers.has(gauge.name) { fail DuplicateGauge { name: gauge.name } }
   link = @network.link_at(gauge.address)
 
@@ -112,6 +136,19 @@ pub fn Index.add_gauge(edit self, gauge: Gauge) {
 // Records that a gauge has no reading, so that `inflow` and `balance` list its stand-ins. A gauge
 // can be marked twice, and a refusal changes nothing.
 pub fn Index.mark_offline(edit self, name: Str) {
+  claim terminates
+  claim never panics
+  claim succeeds == @gauges.any(gauge => gauge.name == name)
+  claim if fails unknown { unknown.name == name and identical(self, old self) }
+  claim if succeeds {
+    every other: Name {
+      @offline.has(other) == (other == name or (old @offline).has(other))
+    }
+  }
+
+  // It's still on the river, so `upstream` gives the same answers.
+  claim @gauges == old @gauges and identical(@network, old @network)
+
   number = @gauge_numbers.get(name) else fail UnknownGauge { name }
   gauge = @gauges[number]
   var working = @without_offline.take() else @placements
@@ -314,6 +351,14 @@ fn Index.gauges_on(self, stretch: Stretch, within: Distance?) -> List<Found> {
     all[i].value < @gauges.size and @gauges[all[i].value].address.offset == all[i].key.0
   }
 
+  // An entry's gauge decides its whole key, so no gauge has two.
+  prove every entry in all { @gauges[entry.value].name == entry.key.1 }
+
+  // Each gauge on the stretch has an entry.
+  prove every n, gauge in @gauges {
+    if stretch.holds(@network, gauge.address) { all.any(entry => entry.value == n) }
+  }
+
   prove every j in 0..all.size {
     every i in 0..j { all[i].value != all[j].value }
   }
@@ -366,6 +411,7 @@ pub fn Index.inflow(self, point: Address, within: Distance? = none) -> List<Infl
   claim never panics
   claim succeeds == @network.has_address(point)
   claim if fails fault { @network.is_fault_of(point, fault) }
+  claim if succeeds { not result.any(item => @offline.has(item.gauge.name)) }
   claim if succeeds {
     @answers(result, Query { point, within, skips_point: false }) and is_in_order(result)
   }
@@ -381,7 +427,9 @@ pub fn Index.balance(self, name: Str, within: Distance? = none) -> List<Inflow> 
   claim never panics
   claim succeeds == @gauges.any(gauge => gauge.name == name)
   claim if fails unknown { unknown.name == name }
-  claim if succeeds {
+  claim if succeeds { not result.any(item => @offline.has(item.gauge.name)) }
+  claim if @offline.has(name) { succeeds and result.is_empty() }
+  claim if succeeds and not @offline.has(name) {
     @locate(name) is some(point)
       and @answers(result, Query { point, within, skips_point: true })
       and is_in_order(result)
@@ -421,6 +469,7 @@ fn Index.answer(self, query: Query, link: Size) -> List<Inflow> {
   scope = Scope { outlet: link, base, within: query.within }
   proof placements_fit(self)
   chosen = inflow.choose(@network, @working(), scope, @proposed_feet(query, scope))
+  prove every item in chosen { @is_lowest(item.link, 0, item.spot) }
   var found = chosen.map(item => Inflow {
     gauge: @gauges[item.spot.gauge],
     distance: item.distance,
@@ -436,6 +485,13 @@ fn Index.answer(self, query: Query, link: Size) -> List<Inflow> {
 // Returns the junctions just below a query's rows, once stand-ins have replaced the offline ones.
 // The point's own link has no working gauge that counts.
 fn Index.proposed_feet(self, query: Query, scope: Scope) -> List<Size> {
+  proved require scope.is_in(@network)
+  claim terminates
+  claim never panics
+  claim every at in result { at < @network.junctions.size }
+
+  proof placements_fit(self)
+
   // Stand-ins cost a balance each, and only matter if one of the rows wouldn't be exposed anyway.
   if @offline.is_empty() or not inflow.could_expose_more(@network, @working(), scope) { return [] }
 
@@ -470,15 +526,17 @@ spec fn Index.answers(self, found: [Inflow], query: Query) -> Bool {
     }
 }
 
-// Whether a gauge's water travels this far to the point, within the limit, and it isn't left out.
+// Whether a working gauge's water travels this far to the point, within the limit, and it isn't
+// left out.
 spec fn Index.counts(self, gauge: Gauge, query: Query, distance: Distance) -> Bool {
   flows(@network, gauge.address, query.point, distance)
     and not is_beyond(distance, query.within)
+    and not @offline.has(gauge.name)
     and not (query.skips_point and gauge.address == query.point)
 }
 
-// Whether this is a gauge that counts, at its shortest distance, and the first by name at its
-// address.
+// Whether this is a gauge that counts, at its shortest distance, and the first working one by name
+// at its address.
 spec fn Index.is_kept(self, item: Inflow, query: Query) -> Bool {
   @gauges.has(item.gauge)
     and @counts(item.gauge, query, item.distance)
@@ -486,7 +544,9 @@ spec fn Index.is_kept(self, item: Inflow, query: Query) -> Bool {
       if flows(@network, item.gauge.address, query.point, distance) { item.distance <= distance }
     })
     and every other in @gauges {
-      if other.address == item.gauge.address { item.gauge.name <= other.name }
+      if other.address == item.gauge.address and not @offline.has(other.name) {
+        item.gauge.name <= other.name
+      }
     }
 }
 

@@ -7,7 +7,7 @@ import ./inflow { Exposed, fit }
 import ./network { Network }
 import ./placements { Placements, first_from }
 import ./search { is_within }
-import ./survey { Scope, Survey }
+import ./survey { Scope, Survey, goes_further }
 
 // Returns the junction at the foot of each row's link, once the rows are all working gauges within
 // the limit. `rows` were chosen from `all` the gauges.
@@ -18,19 +18,34 @@ pub fn propose(
   scope: Scope,
   take rows: List<Exposed>,
 ) -> List<Size> {
+  proved require scope.is_in(network), fit(network, all), fit(network, working)
+  proved require every row in rows { row.link < network.links.size }
+  claim terminates
+  claim never panics
+  claim every at in result { at < network.junctions.size }
+
   var survey = Survey.new(network, scope), feet = Set<Size>(), replaced = Set<Size>()
   while rows.pop() is some(row) {
+    invariant survey.is_sound(network) and survey.scope == scope
+    invariant every other in rows { other.link < network.links.size }
+    invariant every at in feet { at < network.junctions.size }
+    invariant every at in replaced { at < network.junctions.size }
+    invariant replaced.size <= network.junctions.size
+    decreases (network.junctions.size - replaced.size, rows.size)
+
     link = network.links[row.link]
     survey.extend_to(network, link.to)
 
     // If the survey stopped short of it, then it and all that's above it are beyond the limit.
     foot = survey.done.get(link.to) else continue
+    proof goes_further(network, scope, link, foot.distance)
     if first_from(working[row.link], 0) is some(spot) {
       if is_within(foot.distance + spot.offset, scope.within) { _ = feet.add(link.to) }
     } else if replaced.add(link.from) {
       // This is the balance of the link's highest gauge, which lists the same gauges for every link
       // from that junction.
       rows.append(inflow.choose(network, all, Scope { outlet: row.link, base: 0, within: none }))
+      proof pigeonhole_in_range(replaced.keys(), at => at, 0, network.junctions.size)
     }
   }
 

@@ -55,7 +55,14 @@ pub type Survey {
 pub fn Survey.is_complete(self) -> Bool { @near.is_empty() }
 
 // Returns the links from junctions that aren't done to those that are.
-pub fn Survey.ways_in(self) -> List<Size> { @waiting.values().flat_map(known => known.ways) }
+pub fn Survey.ways_in(self, network: ProofOnly<Network>) -> List<Size> {
+  proved require @is_sound(network)
+  claim every n in result { n < network.links.size }
+
+  var ways = List<Size>()
+  for _, known in @waiting { ways.extend(known.ways) }
+  ways
+}
 
 pub fn Survey.new(network: Network, scope: Scope) -> Survey {
   proved require scope.is_in(network)

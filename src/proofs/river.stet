@@ -16,19 +16,23 @@ spec fn has_no_inflow_twice(found: [Inflow]) -> Bool {
   }
 }
 
-// Whether this is the lowest gauge on a link from the offset `low` up, and the first by name there.
+// Whether this is the lowest working gauge on a link from the offset `low` up, and the first by
+// name there.
 spec fn Index.is_lowest(self, link: Size, low: Span, lowest: Spot?) -> Bool {
   reach = @network.links.get(link)?.name else return false
   spot = lowest else return every gauge in @gauges {
-    gauge.address.reach != reach or gauge.address.offset < low
+    gauge.address.reach != reach or gauge.address.offset < low or @offline.has(gauge.name)
   }
 
   @gauges.get(spot.gauge) is some(first)
+    and not @offline.has(first.name)
     and first.address.reach == reach
     and first.address.offset == spot.offset
     and low <= spot.offset <= @network.links[link].length
     and every gauge in @gauges {
-      if gauge.address.reach == reach and gauge.address.offset >= low {
+      if gauge.address.reach == reach
+          and gauge.address.offset >= low
+          and not @offline.has(gauge.name) {
         spot.offset < gauge.address.offset
           or (spot.offset == gauge.address.offset and first.name <= gauge.name)
       }
@@ -36,8 +40,8 @@ spec fn Index.is_lowest(self, link: Size, low: Span, lowest: Spot?) -> Bool {
 }
 
 proof fn placements_fit(index: Index) {
-  claim inflow.fit(index.network, index.placements)
-  claim every link, placed in index.placements { index.is_lowest(link, 0, first_from(placed, 0)) }
+  claim inflow.fit(index.network, index.placements), inflow.fit(index.network, index.working())
+  claim every link, placed in index.working() { index.is_lowest(link, 0, first_from(placed, 0)) }
 }
 
 // Water can't leave a reach and come back to it, and no route has a negative length.
@@ -89,10 +93,10 @@ spec fn Index.stands_for(self, item: Inflow, exposed: Exposed) -> Bool {
     and item.share == exposed.share
 }
 
-// Whether an inflow gauge is the lowest on link number `link`.
+// Whether an inflow gauge is the lowest working one on link number `link`.
 spec fn Index.is_foot_of(self, item: Inflow, link: Size) -> Bool {
   @network.link_numbers.get(item.gauge.address.reach) == link and every gauge in @gauges {
-    if gauge.address.reach == item.gauge.address.reach {
+    if gauge.address.reach == item.gauge.address.reach and not @offline.has(gauge.name) {
       item.gauge.address.offset <= gauge.address.offset
     }
   }
@@ -100,7 +104,7 @@ spec fn Index.is_foot_of(self, item: Inflow, link: Size) -> Bool {
 
 proof fn chosen_is_kept(index: Index, query: Query, scope: Scope, exposed: Exposed, item: Inflow) {
   require index.goes_above(query, scope), index.stands_for(item, exposed)
-  require inflow.is_right(index.network, index.placements, scope, exposed)
+  require inflow.is_right(index.network, index.working(), scope, exposed)
   claim index.is_kept(item, query),
     index.has_its_share(item, query.point),
     index.is_foot_of(item, exposed.link)
@@ -151,7 +155,7 @@ proof fn gauge_is_accounted_for(
   distance: Distance,
 ) {
   require index.goes_above(query, scope),
-    inflow.drops_none(index.network, index.placements, scope, chosen)
+    inflow.drops_none(index.network, index.working(), scope, chosen)
   require every exposed in chosen {
     any item in found { index.is_foot_of(item, exposed.link) }
   }
@@ -163,7 +167,7 @@ proof fn gauge_is_accounted_for(
   prove gauge.address.reach != query.point.reach
   link = index.network.link_numbers[gauge.address.reach]
   placements_fit(index)
-  prove first_from(index.placements[link], 0) is some(spot) and spot.offset <= gauge.address.offset
+  prove first_from(index.working()[link], 0) is some(spot) and spot.offset <= gauge.address.offset
   prove scope.has_way(index.network, index.network.links[link].to, distance - gauge.address.offset)
   prove inflow.accounts_for(index.network, scope, chosen, link)
   prove every item in found {
@@ -186,10 +190,10 @@ proof fn chosen_answer(
 ) {
   require index.goes_above(query, scope), inflow.are_apart(index.network, chosen)
   require every exposed in chosen {
-    inflow.is_right(index.network, index.placements, scope, exposed)
+    inflow.is_right(index.network, index.working(), scope, exposed)
   }
 
-  require inflow.drops_none(index.network, index.placements, scope, chosen)
+  require inflow.drops_none(index.network, index.working(), scope, chosen)
   require every exposed in chosen {
     any item in found { index.stands_for(item, exposed) }
   }
