@@ -10,8 +10,8 @@
     which drops the working mill without cause. So the mill is listed. It is too if the weir is a
     stand-in that's beyond the limit.
 - Are an offline gauge's stand-ins those of its balance with *no* limit? That's how it's read, so a query
-  pays for that whole balance, for each gauge that it replaces. README.md has two shapes where that's slow.
-  Treating offline gauges as not there would avoid it, but would change a few answers on braids.
+  may pay for a whole balance for each gauge that it replaces. README.md has a shape where that's
+  quadratic. Treating offline gauges as not there would avoid it, but would change a few answers on braids.
 
 ## Rules that must always hold
 1. An `upstream` query misses no gauge whose water reaches the point, within the distance if one is given.
@@ -61,7 +61,7 @@
 - An offline stand-in is replaced even if it's beyond the limit, since its own stand-ins may have a
   shorter way to the point. A gauge that stands in for several is listed once.
 - The library is imported from its source, and isn't a package.
-- Nothing can be removed or moved once it's added.
+- Nothing can be removed or moved once it's added, and a gauge that's marked offline stays so.
 - If a reach would close several circles, the refusal names one of them.
 - All the reaches' lengths have to add up to at most 9,223,372,036,854.775807, so that no distance
   can overflow. A reach that would pass that is refused.

@@ -33,6 +33,7 @@ channel, which rejoin:
 | reaches | `reach`, `from`, `to`, `length` |
 | gauges | `gauge`, `reach`, `offset` |
 | mouths | `junction` |
+| offline | `gauge` |
 | queries | `query` (a label), `reach`, `offset`, `within` (blank for no limit) |
 
 Every number, in a file or an argument, is rounded to the nearest millionth before it's used, so a
@@ -100,6 +101,30 @@ There are two limits:
 - **The index knows no flows.** So even a small ungauged side channel sets aside the gauges that it
   goes round, if there's a gauge above it. Here `short` sets aside `mill`, however little it carries.
 
+### Gauges that are offline
+
+`--offline FILE` goes with any command, and lists the gauges that have no reading. It can name one
+twice, or none, but a name that isn't a gauge's is a bad row. `upstream` and plain `batch` still list
+them. `inflow`, `batch --inflow` and `balance` list an offline gauge's **stand-ins** in its place:
+
+- If working gauges share its address, the stand-in is the first of them by name.
+- Otherwise they're the gauges that `balance` lists for it with no limit and no `--offline`. Any that
+  are offline are replaced in turn. With none above it, its row just goes.
+- A stand-in's distance and share go by the query's point, and it's left out if it's beyond the limit.
+
+In `balance`, an offline gauge gets no rows of its own. Here the weir stands in for `bridge`:
+
+    $ tmp/river --reaches example/reaches.csv --gauges example/gauges.csv --offline example/offline.csv inflow mouth 0
+    gauge,reach,offset,distance,share
+    weir,head,1,9,all
+
+The other rows stay as they are, unless one of two things would go wrong, as they can where a river
+splits. Then the four steps are run on the working gauges, with those rows counted as exposed.
+- **Water would be counted twice.** Say that `short` had a gauge too, and `mill` was offline. The weir
+  stands in for the mill, and already measures the water in `short`, so that gauge's row goes.
+- **A working gauge would be dropped without cause.** If `weir` is offline, it no longer makes up for
+  setting the mill aside, so the balance of `bridge` lists `mill`.
+
 ### Check the mouths
 
 **Pass `--mouths FILE` whenever you can,** to any command. Without it, a misspelled junction cuts
@@ -146,6 +171,9 @@ fn main() {
 `balance(name, within)` returns those of a gauge, and fails with `UnknownGauge` if there's no such
 gauge. The limit is optional in both, and `gauge_names()` lists the gauges in order of name.
 
+After `mark_offline(name)`, both answer as the command does with `--offline`. It fails with
+`UnknownGauge` too. A mark can't be taken back, so mark a copy of the index if you'll need it without.
+
 `locate(name)` returns a gauge's address, and `check_address(address)` fails if one is off the
 network. `dead_ends()` lists the junctions that some reach flows to and none flows from, in order of
 name, each with the first reach that was added to it. `check_mouth(junction)` fails if a junction
@@ -172,6 +200,12 @@ top of that run, or to the limit:
 - A gauge beyond the limit counts as missing. So 100,000 braids, each of a channel of length 1 and
   one of 1,000 that's gauged at its top, took 15 seconds with `--within 200`, and 1 with no limit.
 
+With one gauge in 20 offline, `balance` on the million braids took a third more time and a fifth more
+memory. One query may also pay for the balance of each offline gauge that it replaces, if water can go
+round a listed gauge that hides another. That's quadratic if many of those balances cover one long
+river. Take a canal with a gauged brook at its foot, and 50,000 gauged sluices to a drain. With one
+sluice in 20 offline, a query on the drain took 12 seconds.
+
 ## What's proved
 
 These hold for the library's calls, as long as memory doesn't run out:
@@ -180,15 +214,19 @@ These hold for the library's calls, as long as memory doesn't run out:
   its point is off the network.
 - It lists no gauge that's below the point, on its reach or any other.
 - `inflow` lists only gauges that `upstream` would, with the same distances and order, and each is the
-  first by name at its address. It's refused exactly when its point is off the network.
+  first working one by name at its address. It's refused exactly when its point is off the network.
+- No inflow gauge is offline.
 - No water is counted twice: no inflow gauge is upstream of another in its answer, or shares its
   address.
-- No gauge is dropped without cause. Each that's upstream within the limit has a listed gauge at its
-  address, or upstream of it, or on its every way to the point.
+- No working gauge is dropped without cause. Each that's upstream within the limit has a listed gauge
+  at its address, or upstream of it, or on its every way to the point.
 - A share is `all` exactly when none of the gauge's water can get to a dead end without passing the
   point.
-- The last four points hold for `balance` too, with the gauges at its own address left out, but it's
-  refused exactly when there's no such gauge. `gauge_names` lists each gauge once, in order.
+- The last five points hold for a working gauge's `balance` too, with the gauges at its own address
+  left out, but it's refused exactly when there's no such gauge. An offline gauge's balance is empty.
+  `gauge_names` lists each gauge once, in order.
+- `mark_offline` is refused exactly when there's no such gauge, and then changes nothing. Otherwise it
+  marks just that gauge, and changes no answer of `upstream`. An addition changes no mark.
 - The network never has a circle. A reach is refused as a circle only if it would close one, and the
   refusal names reaches that form it, in order.
 - A reach is accepted exactly when its name is new, it closes no circle, and all the lengths still
@@ -230,10 +268,13 @@ src/rounding.stet: the rest of the command isn't proved.
   load the rows in three orders. test/orders.sh loads seven kinds of side channel in nine orders.
   test/export.sh loads 200,000 reaches with long decimals, and checks their 100,000 mouths.
   test/inflow.sh runs `balance` on 100,000 braids, creeks and outlets of a lake, and a query that
-  takes 100,000 rounds of setting aside.
+  takes 100,000 rounds of setting aside. It runs five networks of that size with gauges offline.
 - That the inflow gauges are just those that the four steps give. A list of gauges further up could
   meet the proved rules too. `inflow` and `balance` are compared with a model that follows the steps
   round by round, on random networks of about 20 reaches.
+- That the stand-ins are just those described above, and that the other rows stay unless a rule would
+  break. A model on the same networks checks both. That answers are as before with no gauge offline
+  rests on the tests too.
 - That the claims describe a real river. Queries and refused circles are compared with plain models,
   on random networks of up to about 600 reaches.
 - Splitting a number's text, that it's read as `Span.read` reads it if it needs no rounding, and that
