@@ -210,21 +210,25 @@ sluice in 20 offline, a query on the drain took 12 seconds.
 
 These hold for the library's calls, as long as memory doesn't run out:
 - `upstream` lists exactly the gauges whose water reaches the point within the limit. Each is listed
-  once, at its shortest distance, nearest first and then by name. It's refused exactly when
-  its point is off the network.
+  once, at its shortest distance, nearest first and then by name.
 - It lists no gauge that's below the point, on its reach or any other.
-- `inflow` lists only gauges that `upstream` would, with the same distances and order, and each is the
-  first working one by name at its address. It's refused exactly when its point is off the network.
-- No inflow gauge is offline.
-- No water is counted twice: no inflow gauge is upstream of another in its answer, or shares its
-  address.
-- No working gauge is dropped without cause. Each that's upstream within the limit has a listed gauge
-  at its address, or upstream of it, or on its every way to the point.
-- A share is `all` exactly when none of the gauge's water can get to a dead end without passing the
-  point.
-- The last five points hold for a working gauge's `balance` too, with the gauges at its own address
-  left out, but it's refused exactly when there's no such gauge. An offline gauge's balance is empty.
-  `gauge_names` lists each gauge once, in order.
+- `inflow` follows these five rules. So does a working gauge's `balance`, with the gauges at its own
+  address left out.
+  - It lists only gauges that `upstream` would, with the same distances and order. Each is the first
+    working one by name at its address.
+  - No listed gauge is offline.
+  - No water is counted twice: no listed gauge is upstream of another, or shares its address.
+  - No working gauge is dropped without cause. Each that's upstream within the limit has a listed
+    gauge at its address, or upstream of it, or on its every way to the point.
+  - A share is `all` exactly when none of the gauge's water can get to a dead end without passing the
+    point.
+
+  Gauges further up could meet these rules too. That the list is the one given by the four steps and
+  the stand-ins is only tested.
+- An offline gauge's balance is empty.
+- `upstream` and `inflow` are refused exactly when the point is off the network, and `balance` exactly
+  when there's no such gauge.
+- `gauge_names` lists each gauge once, in order of name.
 - `mark_offline` is refused exactly when there's no such gauge, and then changes nothing. Otherwise it
   marks just that gauge, and changes no answer of `upstream`. An addition changes no mark.
 - The network never has a circle. A reach is refused as a circle only if it would close one, and the
@@ -240,14 +244,15 @@ These hold for the library's calls, as long as memory doesn't run out:
 - If no dead end is unlisted, every reach flows to a listed mouth or on into another reach. With no
   circles, water can then only end at a listed mouth. A list of exactly the dead ends passes both
   checks.
-- Every addition, lookup and query ends, and none panics, apart from the overflow of a rank (below).
+- Every addition, lookup and query ends, and none panics, apart from the run-time checks below.
   No distance along the water is more than the total length, so a query's sums can't overflow.
 - However many routes the braids make, `upstream` goes up from a junction no more times in all than
-  the network has junctions. That counts steps of the search, and not time.
+  the network has junctions. That counts steps of the search, and not time. No such bound is proved
+  for `inflow` or `balance`, and REVIEWS.md has networks on which `balance` takes minutes.
 
 These hold for the command's rounding, once a number is split into its sign, digits and exponent:
 - It gives the nearest millionth, with halves going away from zero, and refuses a number only if
-  that's too large. It always ends, and never panics.
+  the result is too large. It always ends, and never panics.
 - A distance that's a whole count of millionths keeps its value, and no two numbers change order.
 
 The proofs take the claims of Stet's own libraries as given. They stop at src/river.stet and
