@@ -89,3 +89,69 @@ this order. Each gauge is at offset 5.
 - **Two slow cases that README.md names are about as it says.** `balance` on 10,000 braids that each
   have an ungauged channel took 20 s. The query on the canal's drain took 16 s, against 0.3 s with no
   gauge offline.
+
+## 2027-01-07, where the last review didn't look
+
+The code hasn't changed since that review, so its two bugs stand. I saw no wrong answer and no panic.
+- I wrote a model from the ticket's words, which turns to README.md's only where rule 11 or 12 would
+  break. It agreed with `batch --inflow` and `balance` on 176,000 random networks of up to about 100
+  reaches, mostly braided. That's 8.5 million answers, of which 133,000 needed README.md's words.
+- I timed generated shapes, each a small random pattern repeated down a river, in one of nine row
+  orders: 800 for loading, 1,300 for single queries and 13,000 for `balance`. Loading never crawled.
+- With no gauge offline, `balance` on two large networks gave the same output as the program from
+  before the ticket, in about the same time.
+- A circle of 300,000 reaches was named in full, and so were 300,000 unlisted dead ends. Slow pipes
+  in and out lost nothing. I also tried about 50 odd files and arguments, and the command's output
+  as its input. I didn't write a caller of the library.
+
+The times are of single runs, up to four at once. Unless it says otherwise, each reach below has
+length 10, each gauge is at offset 5, and i goes from 0 to n - 1.
+
+### Bugs
+1. **One offline gauge on a separate river takes `balance` from 0.2 s to over four minutes.** Take a
+   river whose creeks split, with one arm ungauged, and list these three reaches for each i:
+
+       main(i)    j(i) -> j(i+1)   gauged
+       left(i)    s(i) -> j(i)     gauged
+       right(i)   s(i) -> j(i+1)
+
+   Add a gauged reach `far`, from `a` to `b`, and name just its gauge in `--offline`. It's in no answer
+   and nothing stands in for it, so the time should hardly change. With n = 25,000, `balance` took
+   0.2 s without `--offline`, and **275 s** with it, for the same output. It's quadratic: 9 s for
+   n = 6,000, and 39 s for 12,000.
+   - Unlike the last review's bug 2, it needs no offline gauge on the river, and no row order that I
+     tried helps. Reversed, it took 269 s. With n = 3,000, shuffling took it from 3 s to 6 s.
+   - `--within 20` avoids it as listed or reversed, but not when shuffled.
+   - README.md warns only of paying for the gauges that a query replaces, and here none is replaced.
+2. **`balance` takes minutes on an ungauged canal with many gauged offtakes,** with no gauge offline.
+   A gauged reach `head` flows from `spring` to `c(0)`, and for each i there's:
+
+       canal(i)   c(i) -> c(i+1)
+       out(i)     c(i+1) -> field(i)   gauged
+
+   Each offtake has one row, which is `head`'s gauge, so it should take seconds. With n = 30,000 it
+   gave those rows in **128 s**. With n = 10,000 it took 16 s as listed or reversed, and 26 s
+   shuffled, so unlike the last review's bug 1 it isn't down to the order of the rows.
+   - A lake does it too. With 20,000 gauged outlets and 20,000 inlets, of which one is gauged, it
+     took **111 s**.
+   - This is the lesser bug. It takes thousands of gauges below one large ungauged stretch, and
+     NOTES.md lets each query pay for every reach above it. But README.md warns only of water that
+     goes round gauge after gauge, and here no channel rejoins another.
+
+### For the owner to decide
+The first two are the cost of NOTES.md's second open question, which README.md times for one query only.
+- **With gauges offline, a limit no longer keeps `balance` quick.** Take 200,000 junctions, each flowing
+  to a random one of the 100 before it, and 3 in 10 of them to a second one too. Gauge 3 reaches in 10.
+  `balance --within 100` took 1.8 s, and 84 s with 1 gauge in 20 offline.
+- **Where one query is quadratic, `balance` can be cubic, so a small network takes minutes.** Take an
+  ungauged canal with a gauge at its head, and n gauged sluices to an ungauged drain that has a gauged
+  offtake below each. The drain starts as a braid, one arm of which is gauged below a gauged creek.
+  With 1 sluice in 20 offline, it took 3 s for n = 1,000, 20 s for 2,000 and 147 s for 4,000, to print
+  12,000 rows. With none offline, the last took 11 s for 8 million rows.
+- **README.md's awk script gives a false gain where a reading is missing.** It takes a flow that isn't
+  there for 0: without the weir's, it says that `bridge` gains 12.8. And an offline gauge has no rows,
+  just like one with nothing above it. So with example/offline.csv, `bridge`'s stale 12.8 is all gain.
+- **Ditto marks can hide a row.** In an offline file with the columns `gauge,note`, the rows
+  `mill,"` and `bridge,"` are one row by CSV's rules. So `inflow mouth 0` lists `bridge`, with no warning.
+- **A file that's cut short in its last cell is accepted.** With example/gauges.csv ending at
+  `bridge,mouth,2`, the gauge moves from 2.5 to 2, and `upstream mouth 2.2` misses it.
