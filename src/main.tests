@@ -580,3 +580,48 @@ test "the offline file is read after the gauges, and before the queries" with sc
       == refused("gauges.csv: line 2: there's no reach named nile")
   })
 }
+
+fn expect_repeat_refused(arguments: Str, option: Str) {
+  result = run_command(arguments)
+  expect result.exit_code == 2 and result.stdout == "" and result.stderr.contains(option)
+}
+
+test "a second file or limit is refused, and doesn't replace the first" with scenarios {
+  with_tool(() => {
+    write_table("a.csv", "gauge", "bridge")
+    write_table("b.csv", "gauge", "weir")
+    write_table("h.csv", "gauge,reach,offset", "quay,mouth,1")
+    expect_repeat_refused(
+      "{both_files} --offline a.csv --offline b.csv inflow mouth 0",
+      "--offline",
+    )
+    expect_repeat_refused("{both_files} balance --gauges h.csv", "--gauges")
+    expect_repeat_refused("{both_files} upstream mouth 0 --within 9 --within=9", "--within")
+  })
+}
+
+test "every option of every command is refused twice, even with the same value" with scenarios {
+  with_tool(() => {
+    write_table("m.csv", "junction", "sea")
+    write_offline("bridge")
+    write_queries("sea,mouth,0,")
+    files = "{with_offline} --mouths m.csv"
+    (command, own) = each(
+      ("upstream mouth 0", "--within 9"),
+      ("inflow mouth 0", "--within 9"),
+      ("balance", "--within 9"),
+      ("batch q.csv", "--inflow"),
+    )
+    expect run_command("{files} {command} {own}").exit_code == 0
+    expect_repeat_refused("{files} {command} {own} {own}", own.cut(' ').0)
+    for again in [
+      "--reaches reaches.csv",
+      "--gauges gauges.csv",
+      "--mouths m.csv",
+      "--offline o.csv",
+    ] {
+      expect_repeat_refused("{again} {files} {command}", again.cut(' ').0)
+      expect_repeat_refused("{files} {command} {again.replace(" ", "=")}", again.cut(' ').0)
+    }
+  })
+}
