@@ -37,6 +37,7 @@
 14. An offline gauge is never listed as a flow to add or subtract.
 15. With no gauge offline, every answer is what README.md's four steps give, and no time goes on
     stand-ins.
+16. No file or limit that's given is silently dropped for another.
 
 ## Other rules
 - Reaches, junctions and gauges each have their own names, which are compared exactly, including

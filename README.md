@@ -41,7 +41,8 @@ GIS export loads as it comes. Rounding goes by the digits as written, and halves
 5.0000005 is 5.000001, and -1e-12 is 0. A length that rounds to 0 is refused.
 
 It exits with 1 if a file's contents or a query are refused, and with 2 for a bad argument or a file
-that can't be read.
+that can't be read. Giving any option twice is a bad argument, even with the same value, so put all
+the offline gauges in one file.
 
 ### Add up flows
 

@@ -152,8 +152,21 @@ fn run(options: Options) {
   }
 }
 
+fn read_options() -> Options {
+  options = cli.read<Options>("river", reject_repeats: true)
+
+  // That covers only the options that take a value.
+  words = Env.args()
+  operands_from = words.find_where(word => word == "--") else words.size
+  if words[..operands_from].count(word => word == "--inflow") > 1 {
+    fail cli.invalid("river", "--inflow was given twice")
+  }
+
+  options
+}
+
 fn main() -> u8 {
-  options = cli.read<Options>("river") catch e { return cli.report(e) }
+  options = read_options() catch e { return cli.report(e) }
   run(options) catch failure {
     return match failure {
       Refused(refused) => {

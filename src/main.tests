@@ -625,3 +625,11 @@ test "every option of every command is refused twice, even with the same value" 
     }
   })
 }
+
+test "an operand that's spelled like an option isn't a repeat of it" with scenarios {
+  with_tool(() => {
+    write_table("--inflow", "query,reach,offset,within", "sea,mouth,0,")
+    expect run_command("{both_files} batch --inflow -- --inflow")
+      == CommandResult { stdout: "query," + inflow_header + "sea,bridge,mouth,2.5,2.5,all\n" }
+  })
+}
