@@ -84,10 +84,7 @@ Just above `bridge`, the mill's water has already passed the weir, so only the w
 The flows are yours to bring. In example/flows.csv, `weir` measured 12, `mill` 5 and `bridge` 12.8.
 This does the subtraction, as long as no name has a comma:
 
-    $ awk -F, 'FNR == 1 { next }
-        NR == FNR { flow[$1] = gain[$1] = $2; next }
-        { gain[$1] -= flow[$2]; if ($6 == "part") unknown[$1] = 1 }
-        END { for (g in gain) print g, (g in unknown ? "unknown" : gain[g]) }' example/flows.csv tmp/balance.csv | sort
+    $ awk -f example/gains.awk example/flows.csv tmp/balance.csv | sort
     bridge 0.8
     mill unknown
     weir 12
