@@ -38,6 +38,7 @@
 15. With no gauge offline, every answer is what README.md's four steps give, and no time goes on
     stand-ins.
 16. No file or limit that's given is silently dropped for another.
+17. The recipe for gains never makes a number from a reading that's missing, blank or offline.
 
 ## Other rules
 - Reaches, junctions and gauges each have their own names, which are compared exactly, including
@@ -87,3 +88,4 @@
   read before a batch's queries, and are checked even for a command that they don't affect.
 - The command stops at the first bad row, gives its file and line, and prints no answers.
 - A batch answers its queries in the file's order, and one that finds nothing prints no row.
+- The recipe for gains prints no line for a working gauge that has no row in the flows or the balance.

@@ -82,9 +82,10 @@ Just above `bridge`, the mill's water has already passed the weir, so only the w
     mill,weir,head,1,2,part
 
 The flows are yours to bring. In example/flows.csv, `weir` measured 12, `mill` 5 and `bridge` 12.8.
-This does the subtraction, as long as no name has a comma:
+example/gains.awk does the subtraction, as long as no name has a comma or a quote. It has to be told
+the file of offline gauges, which is /dev/null if there are none:
 
-    $ awk -f example/gains.awk example/flows.csv tmp/balance.csv | sort
+    $ awk -f example/gains.awk -v offline=/dev/null example/flows.csv tmp/balance.csv | sort
     bridge 0.8
     mill unknown
     weir 12
@@ -92,6 +93,16 @@ This does the subtraction, as long as no name has a comma:
 The river gains 0.8 between the weir and the bridge. Only part of the weir's water passes the mill,
 so the gain there can't be told. The weir has no row, since no gauge is above it, and so all its flow
 is gain.
+
+A gain is also `unknown` if its gauge is offline, or if its own reading or one that it subtracts is
+missing, blank or not a number. A reading of 0 is a reading. With `bridge` offline, give the same file
+to both commands:
+
+    $ tmp/river --reaches example/reaches.csv --gauges example/gauges.csv --offline example/offline.csv balance > tmp/balance.csv
+    $ awk -f example/gains.awk -v offline=example/offline.csv example/flows.csv tmp/balance.csv | sort
+    bridge unknown
+    mill unknown
+    weir 12
 
 There are two limits:
 - **The sum leaves out water that no listed gauge measures,** such as an ungauged tributary's, or one
@@ -284,4 +295,5 @@ src/rounding.stet: the rest of the command isn't proved.
   every column and argument is rounded before it's checked.
 - That the command makes both checks of the mouths, between the reaches and the gauges, and that
   passing them changes no answer.
-- Reading and writing CSV, the messages and the exit codes.
+- Reading and writing CSV, the messages and the exit codes, and that a repeated option is refused.
+- The recipe for gains, which test/gains.sh runs on mixes of missing readings and offline gauges.

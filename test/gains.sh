@@ -27,7 +27,7 @@ expect_gains 'gauge,flow\nweir,12\nmill,5\nbridge,12.8\n' 'gauge\nbridge\n' 'bri
 # known exactly when its gauge is working and every reading that goes into it is a number.
 printf 'reach,from,to,length\nl,a,fork,1\nr,b,fork,1\nt,fork,sea,1\n' > example/reaches.csv
 printf 'gauge,reach,offset\nleft,l,0\nright,r,0\ntown,t,0\n' > example/gauges.csv
-is_number() { case $1 in [0-9]*) ;; *) return 1 ;; esac; }
+is_number() { case $1 in [-0-9]*) ;; *) return 1 ;; esac; }
 is_offline() { case $offline in *$1*) ;; *) return 1 ;; esac; }
 
 for offline in '' left right town 'left\nright' 'left\ntown' 'left\nright\ntown'; do
@@ -56,4 +56,10 @@ for offline in 'gauge\r\ntown\r\n' 'note,gauge\nice, town \n' '"note","gauge"\n"
     '\357\273\277gauge\ntown\n'; do
   expect_gains 'gauge,flow\r\nleft, \r\n"right", 2\r\ntown,7\r\n' "$offline" 'left unknown,right 2,town unknown'
   expect_gains 'gauge,flow\nleft,1\nright,2\ntown,7\n' "$offline" 'left 1,right 2,town unknown'
+done
+
+# It gives no gains unless it's told which gauges are offline.
+for offline in '' no-such-file; do
+  if awk -f example/gains.awk -v offline=$offline flows.csv balance.csv > gains 2> error; then exit 1; fi
+  test ! -s gains
 done
