@@ -1,0 +1,72 @@
+#!/bin/sh
+# `balance` has to be quick whatever the order of the reaches. This runs it on each network as listed,
+# reversed and shuffled. A run takes a second or so, and one that was quadratic would take minutes.
+set -eu
+export LC_ALL=C
+
+seconds=20
+
+# Takes a size n and an awk program, which describes a network by calling `reach` and `gauged`, and
+# may give its balance by calling `row`. Each reach has length 10, and each gauge is at offset 5.
+network() {
+  : > rows
+  awk -v n="$1" -v OFS=, '
+    function below(k) { seed = (seed ? seed : 1) * 48271 % 2147483647; return seed % k }
+    function reach(name, from, to, has_gauge) {
+      line[++lines] = name "," from "," to ",10"
+      if (has_gauge) print name, name, 5 > "gauges.csv"
+    }
+    function gauged(name, from, to) { reach(name, from, to, 1) }
+    function row(query, name, distance, share) { print query, name, name, 5, distance, share > "rows" }
+    BEGIN {
+      print "gauge,reach,offset" > "gauges.csv"
+      '"$2"'
+      line[0] = "reach,from,to,length"
+      for (k = 0; k <= lines; k++) print line[k] > "listed.csv"
+      for (k = 0; k <= lines; k++) print line[k ? lines + 1 - k : 0] > "reversed.csv"
+      print line[0] > "shuffled.csv"
+      for (k = lines; k > 0; k--) { pick = 1 + below(k); print line[pick] > "shuffled.csv"; line[pick] = line[k] }
+    }'
+}
+
+# Takes the options for `balance`. Every order has to give the rows of the network, or if it has
+# none, the same rows as the first order does.
+expect_quick() {
+  sort -t, -k1,1 -k5,5n -k2,2 rows > expected
+  for order in listed reversed shuffled; do
+    timeout $seconds "$PROGRAM" --reaches $order.csv --gauges gauges.csv balance "$@" > out ||
+      { echo "failed or crawled: $order $*"; exit 1; }
+    test -s expected || tail -n +2 out > expected
+    tail -n +2 out | cmp expected -
+  done
+}
+
+echo "a river whose creeks have ditches"
+network 20000 'for (i = 0; i < n; i++) {
+  gauged("main" i, "j" i, "j" (i + 1)); gauged("head" i, "s" i, "f" i)
+  reach("creek" i, "f" i, "j" i); reach("ditch" i, "f" i, "field" i)
+  row("main" i, "head" i, 20, "part"); if (i) row("main" i, "main" (i - 1), 10, "all")
+}'
+expect_quick
+expect_quick --within 20
+
+echo "two channels, with a cut from one to the other at each junction"
+network 20000 'for (i = 0; i < n; i++) {
+  gauged("a" i, "a" i, "a" (i + 1)); gauged("b" i, "b" i, "b" (i + 1)); reach("cut" i, "a" i, "b" i)
+  if (i) { row("a" i, "a" (i - 1), 10, "part"); row("b" i, "b" (i - 1), 10, "all"); row("b" i, "a" (i - 1), 20, "part") }
+}'
+expect_quick
+expect_quick --within 100
+
+echo "a basin in which one junction in 20 has a ditch"
+network 200000 'for (i = 1; i <= n; i++) {
+  reach("r" i, "j" i, "j" (i - 1 - below(i < 9 ? i : 9)), below(10) < 3)
+  if (!below(20)) reach("ditch" i, "j" i, "field" i, below(10) < 3)
+}'
+expect_quick
+expect_quick --within 100
+
+echo "a basin in which 3 junctions in 10 fork"
+network 50000 'for (i = 1; i <= n; i++) for (arm = below(10) < 3; arm >= 0; arm--)
+  reach("r" i "." arm, "j" i, "j" (i - 1 - below(i < 100 ? i : 100)), below(10) < 3)'
+expect_quick --within 100
