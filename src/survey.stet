@@ -1,8 +1,16 @@
 // Works up the river from a point, only as far as it's asked to, and finds each junction's shortest
 // distance, its ways down to the point, and whether all its water takes them.
 //
-// Those are known once every junction between it and the point is done. The survey never goes
-// downstream, so it pays only for reaches above the point.
+// Those are known once every junction between it and the point is done. The hard part is to learn
+// that a channel *strays*, and never gets to the point. Three searches take turns at that, since
+// each is slow where another is quick:
+// - One descends from the junction that's wanted. But a channel may run a long way, or a lake have
+//   many outlets.
+// - One climbs from the point in order of rank. But ranks come from the order that reaches were
+//   added in, so it may climb a whole river to get to the next junction on a tributary.
+// - With a limit, one descends from the junctions within it, since no others matter once those are
+//   done.
+// A turn pays for one link, so a query costs a few times what the quickest of them would.
 part proofs/survey
 
 import ./drainage { can_miss, leads }
@@ -45,10 +53,13 @@ pub type Survey {
   pub readonly scope: Scope,
   pub readonly done: Map<Size, Place> = Map(),
   waiting: Map<Size, Waiting> = Map(),
-  near: Set<Size> = Set(),  // The waiting junctions that are within the limit.
-  // Both queues may still hold junctions that are done.
-  by_rank: Heap<Ranked> = Heap(),
-  ready: Deque<Size> = Deque(),
+  near: Set<Size> = Set(),         // The waiting junctions that are within the limit.
+  by_rank: Heap<Ranked> = Heap(),  // This may still hold junctions that are done.
+  climbed: Size = 0,               // The turns that the climb has spent on its next junction.
+  // The turns that the descents have spent on each junction: one for each outflow that strays or
+  // ends at a junction that's done, and then one for each inflow.
+  descended: Map<Size, Size> = Map(),
+  from_near: List<Size> = [],  // The trail of the descent from within the limit.
 }
 
 // Whether every junction within the limit is done.
@@ -78,12 +89,8 @@ pub fn Survey.new(network: Network, scope: Scope) -> Survey {
 }
 
 // Goes on until this junction is done, or all those within the limit are.
-//
-// A junction can be finished when it's ready, or when no waiting one is further down in rank. Some
-// are never ready, since water leaves them for another mouth. But going by rank alone could climb a
-// whole river to get to the next junction on its tributary. So the two take turns.
 pub fn Survey.extend_to(edit self, network: Network, at: Size) {
-  proved require @is_sound(network)
+  proved require @is_sound(network), at < network.junctions.size
   claim terminates
   claim never panics
   claim @is_sound(network), @extends(old self)
@@ -91,38 +98,112 @@ pub fn Survey.extend_to(edit self, network: Network, at: Size) {
   claim if (old self).is_complete() { identical(self, old self) }
 
   @finish_if_ready(network, at)
-  proof pigeonhole_in_range(@done.keys(), junction => junction, 0, network.junctions.size)
-  while not @done.has(at) and not @is_complete() {
-    invariant @is_sound(network) and @extends(old self) and @done.size <= network.junctions.size
-    invariant if (old self).is_complete() { identical(self, old self) }
-    decreases (network.junctions.size - @done.size, @by_rank.size)
+  if @is_through_with(at) { return }
 
-    @finish_next_by_rank(network)
-    if @ready.pop_front() is some(next) { @finish_if_ready(network, next) }
+  var trail: List<Size> = [at]
+  proof pigeonhole_in_range(@done.keys(), junction => junction, 0, network.junctions.size)
+  while not @is_through_with(at) {
+    invariant @is_sound(network) and @extends(old self) and @done.size <= network.junctions.size
+    invariant every junction in trail { junction < network.junctions.size }
+    decreases (network.junctions.size - @done.size, @by_rank.size, (1 << 56) - @climbed)
+
+    @widen(network)
+    @descend(network, edit trail)
     proof pigeonhole_in_range(@done.keys(), junction => junction, 0, network.junctions.size)
   }
 }
+
+fn Survey.is_through_with(self, at: Size) -> Bool { @done.has(at) or @is_complete() }
 
 // Whether this has kept all that an earlier state of the survey had done.
 pub spec fn Survey.extends(self, earlier: Survey) -> Bool {
   @scope == earlier.scope and every at, place in earlier.done { @done.get(at) == place }
 }
 
-fn Survey.finish_next_by_rank(edit self, network: Network) {
+// Gives a turn to each search that doesn't depend on which junction is wanted.
+fn Survey.widen(edit self, network: Network) {
   proved require @is_sound(network), not @is_complete()
   claim terminates
   claim never panics
-  claim @is_sound(network), @extends(old self)
-  claim @done.size > old @done.size
-    or (@done.size == old @done.size and @by_rank.size < old @by_rank.size)
+  claim @is_sound(network), @extends(old self), @has_climbed_from(old self)
+
+  @climb(network)
+  if @scope.within is none or @is_complete() { return }
+
+  var trail = replace(edit @from_near, [])
+  if trail.is_empty() { trail.push(@near.key_at(0)) }
+  @descend(network, edit trail)
+  @from_near = trail
+}
+
+// Takes a turn towards finishing the waiting junction that's furthest down in rank.
+fn Survey.climb(edit self, network: Network) {
+  proved require @is_sound(network), not @is_complete()
+  claim terminates
+  claim never panics
+  claim @is_sound(network), @extends(old self), @has_climbed_from(old self)
 
   next = @by_rank.peek() else panic("each waiting junction is queued by rank")
-  if @waiting.has(next.junction) {
+  if not @waiting.has(next.junction) {
+    @by_rank.pop(is_further_down)
+  } else if @climbed < network.junctions[next.junction].inflows.size {
+    @climbed += 1
+  } else {
+    @climbed = 0
     proof lowest_is_clear(network, self, next.junction)
     @finish(network, next.junction)
-  } else {
-    @by_rank.pop(is_further_down)
   }
+}
+
+// Takes a turn of a depth-first search downstream, which finishes junctions on its way back up.
+fn Survey.descend(edit self, network: Network, edit trail: List<Size>) {
+  proved require @is_sound(network), every at in trail { at < network.junctions.size }
+  claim terminates
+  claim never panics
+  claim @is_sound(network), @extends(old self), every at in trail { at < network.junctions.size }
+  claim @done.size > old @done.size
+    or (@done.size == old @done.size
+      and @by_rank.size == old @by_rank.size
+      and @climbed == old @climbed)
+
+  at = trail.last() else return
+  if @is_settled(network, at) {
+    _ = trail.pop()
+    return
+  }
+
+  junction = network.junctions[at]
+  turns = @descended.get(at) else 0
+  if junction.outflows.get(turns) is some(n) and not @is_settled(network, network.links[n].to) {
+    trail.push(network.links[n].to)
+  } else if turns < junction.outflows.size
+      or turns - junction.outflows.size < junction.inflows.size {
+    @descended[at] = turns + 1
+  } else {
+    @finish(network, at)
+  }
+}
+
+// Whether a junction is done, or is known to stray. One that led to the point would be waiting once
+// all below it was done, and until then would be above one that's waiting.
+fn Survey.is_settled(self, network: Network, at: Size) -> Bool {
+  proved require @is_sound(network), at < network.junctions.size
+  claim terminates
+  claim never panics
+  claim if result {
+    @done.has(at) or not leads(network.links, at, @scope.top(network))
+  }
+
+  claim if not result and (@descended.get(at) else 0) >= network.junctions[at].outflows.size {
+    @waiting.has(at)
+  }
+
+  if @done.has(at) { return true }
+  if @waiting.has(at) { return false }
+
+  lowest = @by_rank.peek() else return true
+  network.junctions[at].rank > lowest.rank
+    or (@descended.get(at) else 0) >= network.junctions[at].outflows.size
 }
 
 fn Survey.finish_if_ready(edit self, network: Network, at: Size) {
@@ -228,7 +309,6 @@ fn Survey.go_up(edit self, network: Network, inflow: Size, distance: Distance) {
   proof goes_further(network, @scope, link, distance)
   @arrive(network, link.from, distance + link.length)
   @waiting[link.from].ways.push(inflow)
-  if @is_ready(network, link.from) { @ready.push_back(link.from) }
 }
 
 fn Survey.arrive(edit self, network: Network, at: Size, distance: Distance) {

@@ -71,3 +71,31 @@ test "a survey stops once nothing within the limit is left" {
   expect survey.describe(network, "j500") == "not surveyed"
   expect survey.done.size < 20
 }
+
+// That river, and a creek with a ditch that has the same ranks as the top of the river. So does a
+// lake, whose long pipe to j0 makes a short cut round the whole river.
+fn river_and_ditch() -> Network {
+  river =
+    List.filled_by(500, n => (Name("r{n}"), Name("j{500 - n}"), Name("j{499 - n}"), Length(1)))
+  sides: List<(Name, Name, Name, Length)> = [
+    ("ditch", "fork", "field", 1),
+    ("outlet", "lake", "j500", 1),
+    ("creek", "fork", "j0", 1),
+    ("pipe", "lake", "j0", 9),
+  ]
+  network_of(sides[..2] + river + sides[2..] + [("mouth", "j0", "sea", 1)])
+}
+
+test "a survey goes down a ditch, and doesn't climb the river to rule it out" {
+  network = river_and_ditch()
+  var survey = survey_above(network, "mouth")
+  expect survey.describe(network, "fork") == "2 part [creek]"
+  expect survey.done.size < 10
+}
+
+test "a ditch within the limit doesn't keep a survey from stopping" {
+  network = river_and_ditch()
+  var survey = survey_above(network, "mouth", within: 3)
+  expect survey.describe(network, "lake") == "not surveyed"
+  expect survey.done.size < 20
+}

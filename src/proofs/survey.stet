@@ -24,10 +24,25 @@ spec fn Survey.is_orderly(self, network: Network) -> Bool {
         and @by_rank.items().has(Ranked { junction: at, rank: network.junctions[at].rank })
     })
     and (every at in @near { @waiting.has(at) })
+    and (every at in @from_near { at < network.junctions.size })
+    and (every at, turns in @descended {
+      at < network.junctions.size and every i, n in network.junctions[at].outflows {
+        if i < turns and leads(network.links, network.links[n].to, @scope.top(network)) {
+          @done.has(network.links[n].to)
+        }
+      }
+    })
     and is_heap(@by_rank.items(), is_further_down)
     and every item in @by_rank.items() {
       item.junction < network.junctions.size and item.rank == network.junctions[item.junction].rank
     }
+}
+
+spec fn Survey.has_climbed_from(self, earlier: Survey) -> Bool {
+  @done.size > earlier.done.size
+    or (@done.size == earlier.done.size
+      and (@by_rank.size < earlier.by_rank.size
+        or (@by_rank.size == earlier.by_rank.size and @climbed > earlier.climbed)))
 }
 
 // Whether these links all go from a junction to others that are done.
