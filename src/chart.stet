@@ -1,0 +1,139 @@
+// Tells a run of queries which junctions can't lead to their points, where that's slow to search
+// for.
+//
+// Beside a long channel that may or may not rejoin the river, a survey has no quick way to know. So
+// once the surveys have cost as much as a pass over all the links, the chart makes that pass. It
+// marks every junction for the next 64 points at once, with a bit for each that it leads to. That's
+// exact, whatever the ranks, and queries that are quick anyway seldom pay for it.
+import ./drainage { leads }
+import ./flow { Link, is_route }
+import ./network { Network }
+import ./search { Route }
+
+// A pass goes over about this many links in the time that a survey takes for one turn.
+const links_per_turn = 64
+
+data Hop { from: Size, to: Size }
+
+pub type Chart {
+  tops: List<Size>,  // For each query in turn, the junction at the top of its point's link.
+  query: Size = 0,
+  marked_until: Size = 0,  // The first query that the last pass didn't cover.
+  turns: Size = 0,         // The turns that surveys have taken since then, up to what a pass costs.
+  // Both are empty until the first pass.
+  hops: List<Hop> = [],    // All the links, with those that end furthest down first.
+  marks: List<u64> = [],   // By junction.
+}
+
+// With no `tops`, it never makes a pass.
+pub fn Chart.new(network: ProofOnly<Network>, take tops: List<Size> = []) -> Chart {
+  proved require every top in tops { top < network.junctions.size }
+  claim result.is_of(network)
+
+  Chart { tops }
+}
+
+pub fn Chart.start_query(edit self, query: Size) { @query = query }
+
+// Whether the marks show that water from a junction never gets to `top`. They're true of any two
+// junctions, since one that leads to `top` leads to all that it does.
+pub fn Chart.rules_out(self, network: ProofOnly<Network>, at: Size, top: Size) -> Bool {
+  proved require @is_of(network), at < network.junctions.size, top < network.junctions.size
+  claim terminates
+  claim never panics
+  claim if result { not leads(network.links, at, top) }
+
+  if @marks.is_empty() { return false }
+
+  prove every route: Route {
+    if is_route(network.links, route.links, at, top) { covers(@marks[at], @marks[top]) }
+  } by {
+    marks_carry_up(network, @marks, route.links, at, top)
+  }
+
+  not covers(@marks[at], @marks[top])
+}
+
+// Counts a survey's turn, and makes a pass if one is now worth its cost.
+pub fn Chart.count_turn(edit self, network: Network) {
+  proved require @is_of(network)
+  claim terminates
+  claim never panics
+  claim @is_of(network)
+
+  if @turns < network.links.size / links_per_turn {
+    @turns += 1
+  } else if @marked_until <= @query < @tops.size {
+    if @hops.is_empty() { @hops = hops_up(network) }
+    @marked_until = min(@query + 64, @tops.size)
+    @marks = marks_for(network, @hops, @tops[@query..@marked_until])
+    @turns = 0
+  }
+}
+
+fn hops_up(network: Network) -> List<Hop> {
+  claim terminates
+  claim never panics
+  claim go_up(network, result)
+
+  var hops = network.links.map(link => Hop { from: link.from, to: link.to })
+  hops.sort_by_int(hop => -1 - network.junctions[hop.to].rank)
+  hops
+}
+
+fn marks_for(network: Network, hops: [Hop], tops: [Size]) -> List<u64> {
+  proved require go_up(network, hops), tops.size <= 64
+  proved require every top in tops { top < network.junctions.size }
+  claim terminates
+  claim never panics
+  claim are_carried_up(network, result)
+
+  var marks = List.filled(network.junctions.size, u64(0))
+  for bit, top in tops { marks[top] |= u64(1) << bit }
+  for done, hop in hops {
+    invariant marks.size == network.junctions.size
+    invariant every earlier in hops[..done] { covers(marks[earlier.from], marks[earlier.to]) }
+
+    marks[hop.from] |= marks[hop.to]
+  }
+
+  marks
+}
+
+fn covers(upper: u64, lower: u64) -> Bool { (upper & lower) == lower }
+
+pub spec fn Chart.is_of(self, network: Network) -> Bool {
+  (every top in @tops { top < network.junctions.size })
+    and (@hops.is_empty() or go_up(network, @hops))
+    and (@marks.is_empty() or are_carried_up(network, @marks))
+}
+
+// Whether these are the links, in falling order of the rank at their downstream ends.
+spec fn go_up(network: Network, hops: [Hop]) -> Bool {
+  (every link in network.links { hops.has(Hop { from: link.from, to: link.to }) })
+    and (every hop in hops {
+      hop.from < network.junctions.size
+        and hop.to < network.junctions.size
+        and network.junctions[hop.from].rank < network.junctions[hop.to].rank
+    })
+    and every j in 0..hops.size {
+      every i in 0..j {
+        network.junctions[hops[i].to].rank >= network.junctions[hops[j].to].rank
+      }
+    }
+}
+
+// Whether the top of each link has all the marks of its foot.
+spec fn are_carried_up(network: Network, marks: [u64]) -> Bool {
+  marks.size == network.junctions.size
+    and every link in network.links { covers(marks[link.from], marks[link.to]) }
+}
+
+proof fn marks_carry_up(network: Network, marks: [u64], route: [Link], from: Size, to: Size) {
+  require are_carried_up(network, marks), from < marks.size, to < marks.size
+  claim if is_route(network.links, route, from, to) { covers(marks[from], marks[to]) }
+
+  if is_route(network.links, route, from, to) and route.first() is some(link) {
+    marks_carry_up(network, marks, route[1..], link.to, to)
+  }
+}
