@@ -10,6 +10,7 @@
 // order, however many rounds it would take to set gauges aside by hand.
 part proofs/inflow
 
+import ./chart { Chart }
 import ./drainage { leads }
 import ./flow { Link, is_route }
 import ./network { Network }
@@ -35,13 +36,15 @@ type Choice {
 pub fn choose(
   network: Network,
   placements: [Placements],
+  edit chart: Chart,
   scope: Scope,
   take opened: List<Size> = [],
 ) -> List<Exposed> {
-  proved require scope.is_in(network), fit(network, placements)
+  proved require scope.is_in(network), fit(network, placements), chart.is_of(network)
   proved require every at in opened { at < network.junctions.size }
   claim terminates
   claim never panics
+  claim chart.is_of(network)
   claim every item in result { is_right(network, placements, scope, item) }
   claim are_apart(network, result)
   claim drops_none(network, placements, scope, result)
@@ -49,7 +52,7 @@ pub fn choose(
   var survey = Survey.new(network, scope)
   var choice = Choice { to_open: [network.links[scope.outlet].from] }
   choice.to_open.append(opened)
-  choice.settle(network, placements, edit survey)
+  choice.settle(network, placements, edit chart, edit survey)
 
   chosen = choice.exposed.filter(item => not choice.shaded.has(network.links[item.link].from))
   proof listed_are_right(network, placements, survey, choice, chosen)
@@ -60,14 +63,20 @@ pub fn choose(
 
 // Whether some gauge that isn't exposed might be, if there were more gauges to set others aside,
 // within the limit or beyond it. At most, they'd open every junction that's below an open one.
-pub fn could_expose_more(network: Network, placements: [Placements], scope: Scope) -> Bool {
-  proved require scope.is_in(network), fit(network, placements)
+pub fn could_expose_more(
+  network: Network,
+  placements: [Placements],
+  edit chart: Chart,
+  scope: Scope,
+) -> Bool {
+  proved require scope.is_in(network), fit(network, placements), chart.is_of(network)
   claim terminates
   claim never panics
+  claim chart.is_of(network)
 
   var survey = Survey.new(network, scope)
   var choice = Choice { to_open: [network.links[scope.outlet].from] }
-  choice.settle(network, placements, edit survey)
+  choice.settle(network, placements, edit chart, edit survey)
   exposed = choice.exposed.size
 
   choice.opens_below = true
@@ -75,12 +84,12 @@ pub fn could_expose_more(network: Network, placements: [Placements], scope: Scop
     if survey.done.get(at) is some(place) { choice.to_open.append(ends(network, place.ways)) }
   }
 
-  choice.settle(network, placements, edit survey)
+  choice.settle(network, placements, edit chart, edit survey)
 
   // If one junction beyond the survey is open, then any of them could be.
   if choice.open.any(at => not survey.done.has(at)) {
     choice.to_open.append(ends(network, survey.ways_in(proof_only(network))))
-    choice.settle(network, placements, edit survey)
+    choice.settle(network, placements, edit chart, edit survey)
   }
 
   choice.exposed.size > exposed
@@ -94,19 +103,26 @@ fn ends(network: Network, links: [Size]) -> List<Size> {
 }
 
 // Opens and shades junctions until there are no more.
-fn Choice.settle(edit self, network: Network, placements: [Placements], edit survey: Survey) {
+fn Choice.settle(
+  edit self,
+  network: Network,
+  placements: [Placements],
+  edit chart: Chart,
+  edit survey: Survey,
+) {
   proved require survey.is_sound(network),
+    chart.is_of(network),
     fit(network, placements),
     @is_sound(network, placements, survey)
   claim terminates
   claim never panics
-  claim survey.is_sound(network), survey.scope == old survey.scope
+  claim survey.is_sound(network), survey.scope == old survey.scope, chart.is_of(network)
   claim @is_sound(network, placements, survey), @is_settled()
 
   proof pigeonhole_in_range(@open.keys(), at => at, 0, network.junctions.size)
   proof pigeonhole_in_range(@shaded.keys(), at => at, 0, network.junctions.size)
   while not @is_settled() {
-    invariant survey.is_sound(network) and survey.scope == old survey.scope
+    invariant survey.is_sound(network) and survey.scope == old survey.scope and chart.is_of(network)
     invariant @is_sound(network, placements, survey)
     invariant @open.size + @shaded.size <= 2 * network.junctions.size
     decreases (
@@ -116,7 +132,7 @@ fn Choice.settle(edit self, network: Network, placements: [Placements], edit sur
 
     if @to_shade.is_empty() {
       spec earlier = survey
-      survey.extend_to(network, @to_open[@to_open.size - 1])
+      survey.extend_to(network, edit chart, @to_open[@to_open.size - 1])
       proof survives_extension(network, placements, self, earlier, survey)
       @open_next(network, placements, survey)
     } else {

@@ -114,14 +114,24 @@ fn print_batch(index: Index, question: Question, file: cli.File) {
   io.with_stdout(add => {
     writer.write_row(["query"] + question.columns())
     add(writer.take_text())
-    for query in queries {
-      question.answer(index, query.point, query.within, cells => {
-        writer.write_row([Text(query.name)] + cells)
-      }) catch _ {
-        panic("its point was checked")
-      }
+    match question {
+      :upstream => for query in queries {
+        found = index.upstream(query.point, query.within) catch _ { panic("its point was checked") }
+        for item in found {
+          writer.write_row([Text(query.name)] + tables.found_cells(item))
+        }
 
-      add(writer.take_text())
+        add(writer.take_text())
+      }
+      :inflow => index.inflows(queries.map(query => (query.point, query.within)), (n, found) => {
+        for item in found {
+          writer.write_row([Text(queries[n].name)] + tables.inflow_cells(item))
+        }
+
+        add(writer.take_text())
+      }) catch river.BadAddress(_) {
+        panic("their points were checked")
+      }
     }
   })
 }
@@ -131,11 +141,10 @@ fn print_balance(index: Index, within: Distance?) {
   io.with_stdout(add => {
     writer.write_row(["query"] + tables.inflow_columns)
     add(writer.take_text())
-    for name in index.gauge_names() {
-      found = index.balance(name, within) catch _ { panic("the index gave the name") }
+    index.balances(within, (name, found) => {
       for item in found { writer.write_row([Text(name)] + tables.inflow_cells(item)) }
       add(writer.take_text())
-    }
+    })
   })
 }
 

@@ -2,6 +2,7 @@
 part proofs/river
 
 import sorted { SortedMap }
+import ./chart { Chart }
 import ./drainage { can_miss }
 import ./flow { is_route }
 import ./inflow { Exposed }
@@ -416,7 +417,23 @@ pub fn Index.inflow(self, point: Address, within: Distance? = none) -> List<Infl
     @answers(result, Query { point, within, skips_point: false }) and is_in_order(result)
   }
 
-  @answer(Query { point, within, skips_point: false }, @network.link_at(point))
+  var chart = Chart.new(proof_only(@network))
+  @answer(Query { point, within, skips_point: false }, @network.link_at(point), edit chart)
+}
+
+// Passes `each` the position of each query, which is a point and its limit, and what `inflow`
+// returns for it. The queries share some work, so this is never much slower than a loop, and can be
+// far quicker. If any point is off the network, it fails and answers none.
+pub fn Index.inflows<E>(
+  self,
+  queries: [(Address, Distance?)],
+  each: fn(Int, List<Inflow>) fails E,
+) {
+  claim terminates
+  claim never panics
+
+  for (point, _) in queries { @check_address(point) }
+  @answer_each(queries.map(((point, within)) => Query { point, within, skips_point: false }), each)
 }
 
 // Returns the gauges whose flows are subtracted from this one's, to get what the river gains above
@@ -438,18 +455,52 @@ pub fn Index.balance(self, name: Str, within: Distance? = none) -> List<Inflow> 
   point = @locate(name) else fail UnknownGauge { name }
   if @offline.has(name) { return [] }
 
-  @answer(Query { point, within, skips_point: true }, @network.link_numbers[point.reach])
+  var chart = Chart.new(proof_only(@network))
+  @answer(
+    Query { point, within, skips_point: true },
+    @network.link_numbers[point.reach],
+    edit chart,
+  )
+}
+
+// Passes `each` the name of each working gauge, in order, and what `balance` returns for it. They
+// share work as in `inflows`.
+pub fn Index.balances<E>(self, within: Distance?, each: fn(Name, List<Inflow>) fails E) {
+  claim terminates
+  claim never panics
+
+  names = @gauge_names().filter(name => not @offline.has(name))
+  queries = names.map(name => Query {
+    point: @gauges[@gauge_numbers[name]].address,
+    within,
+    skips_point: true,
+  })
+
+  @answer_each(queries, (n, found) => each(names[n], found))
 }
 
 // A query for inflow gauges. With `skips_point`, those at the point are treated as not there.
 data Query { point: Address, within: Distance?, skips_point: Bool }
 
-// `link` is the number of the point's link.
-fn Index.answer(self, query: Query, link: Size) -> List<Inflow> {
-  proved require @is_on(query, link)
+fn Index.answer_each<E>(self, queries: [Query], each: fn(Int, List<Inflow>) fails E) {
+  proved require every query in queries { @network.has_address(query.point) }
   claim terminates
   claim never panics
-  claim @answers(result, query), is_in_order(result)
+
+  links = queries.map(query => @network.link_numbers[query.point.reach])
+  var chart = Chart.new(proof_only(@network), links.map(link => @network.links[link].from))
+  for n, query in queries {
+    chart.start_query(n)
+    each(n, @answer(query, links[n], edit chart))
+  }
+}
+
+// `link` is the number of the point's link.
+fn Index.answer(self, query: Query, link: Size, edit chart: Chart) -> List<Inflow> {
+  proved require @is_on(query, link), chart.is_of(@network)
+  claim terminates
+  claim never panics
+  claim chart.is_of(@network), @answers(result, query), is_in_order(result)
 
   // All the water from further up passes this gauge, and if it's beyond the limit then so is the
   // rest.
@@ -468,7 +519,8 @@ fn Index.answer(self, query: Query, link: Size) -> List<Inflow> {
   base = @network.links[link].length - query.point.offset
   scope = Scope { outlet: link, base, within: query.within }
   proof placements_fit(self)
-  chosen = inflow.choose(@network, @working(), scope, @proposed_feet(query, scope))
+  feet = @proposed_feet(query, scope, edit chart)
+  chosen = inflow.choose(@network, @working(), edit chart, scope, feet)
   prove every item in chosen { @is_lowest(item.link, 0, item.spot) }
   var found = chosen.map(item => Inflow {
     gauge: @gauges[item.spot.gauge],
@@ -484,21 +536,23 @@ fn Index.answer(self, query: Query, link: Size) -> List<Inflow> {
 
 // Returns the junctions just below a query's rows, once stand-ins have replaced the offline ones.
 // The point's own link has no working gauge that counts.
-fn Index.proposed_feet(self, query: Query, scope: Scope) -> List<Size> {
-  proved require scope.is_in(@network)
+fn Index.proposed_feet(self, query: Query, scope: Scope, edit chart: Chart) -> List<Size> {
+  proved require scope.is_in(@network), chart.is_of(@network)
   claim terminates
   claim never panics
-  claim every at in result { at < @network.junctions.size }
+  claim chart.is_of(@network), every at in result { at < @network.junctions.size }
 
   proof placements_fit(self)
 
   // Stand-ins cost a balance each, and only matter if one of the rows wouldn't be exposed anyway.
-  if @offline.is_empty() or not inflow.could_expose_more(@network, @working(), scope) { return [] }
+  if @offline.is_empty() or not inflow.could_expose_more(@network, @working(), edit chart, scope) {
+    return []
+  }
 
   // An offline gauge on that link is replaced by its balance, which has no limit.
   within = if query.first_of(@placements[scope.outlet]) is none { scope.within } else { none }
-  rows = inflow.choose(@network, @placements, Scope { ..scope, within })
-  stand_ins.propose(@network, @placements, @working(), scope, rows)
+  rows = inflow.choose(@network, @placements, edit chart, Scope { ..scope, within })
+  stand_ins.propose(@network, @placements, @working(), edit chart, scope, rows)
 }
 
 // Returns the first gauge that counts on the point's own link.

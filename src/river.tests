@@ -693,3 +693,34 @@ test "inflow gauges and balances agree with the model when some gauges are offli
     }
   }
 }
+
+test "many queries at once get the answers that they would alone" (seed: u64, shape: Shape) {
+  var rng = random.new(seed)
+  reaches = basin(edit rng, shape)[..100]
+  gauges = any_gauges(edit rng, reaches)[..100]
+  offline = gauges[..rng.below(3) * 10].map(gauge => gauge.name)
+  index = with_offline(shuffled_index(edit rng, reaches, gauges), offline)
+  limit: Distance? = if rng.below(2) == 0 { none } else { Distance(rng.below(30)) }
+
+  var names = List<Name>()
+  index.balances(limit, (name, found) => {
+    names.push(name)
+    expect found == index.balance(name, limit)
+  })
+
+  expect names == index.gauge_names().filter(name => not offline.has(name))
+
+  queries = reaches.map(reach => (any_address(edit rng, [reach]), limit))
+  var answered = 0
+  index.inflows(queries, (n, found) => {
+    expect n == answered and found == index.inflow(queries[n].0, limit)
+    answered += 1
+  })
+
+  expect answered == queries.size
+}
+
+test "many queries at once get no answer if one is off the network" {
+  queries: List<(Address, Distance?)> = [(at("mouth", 0), none), (at("nile", 0), none)]
+  expect braid().inflows(queries, (_, _) => panic("it answered")) fails :unknown_reach("nile")
+}

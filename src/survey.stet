@@ -11,8 +11,10 @@
 // - With a limit, one descends from the junctions within it, since no others matter once those are
 //   done.
 // A turn pays for one link, so a query costs a few times what the quickest of them would.
+// Where all three are slow, the chart cuts the descents short.
 part proofs/survey
 
+import ./chart { Chart }
 import ./drainage { can_miss, leads }
 import ./flow { Link, is_route }
 import ./network { Network }
@@ -89,11 +91,11 @@ pub fn Survey.new(network: Network, scope: Scope) -> Survey {
 }
 
 // Goes on until this junction is done, or all those within the limit are.
-pub fn Survey.extend_to(edit self, network: Network, at: Size) {
-  proved require @is_sound(network), at < network.junctions.size
+pub fn Survey.extend_to(edit self, network: Network, edit chart: Chart, at: Size) {
+  proved require @is_sound(network), chart.is_of(network), at < network.junctions.size
   claim terminates
   claim never panics
-  claim @is_sound(network), @extends(old self)
+  claim @is_sound(network), chart.is_of(network), @extends(old self)
   claim @done.has(at) or @is_complete()
   claim if (old self).is_complete() { identical(self, old self) }
 
@@ -104,11 +106,12 @@ pub fn Survey.extend_to(edit self, network: Network, at: Size) {
   proof pigeonhole_in_range(@done.keys(), junction => junction, 0, network.junctions.size)
   while not @is_through_with(at) {
     invariant @is_sound(network) and @extends(old self) and @done.size <= network.junctions.size
-    invariant every junction in trail { junction < network.junctions.size }
+    invariant chart.is_of(network) and every junction in trail { junction < network.junctions.size }
     decreases (network.junctions.size - @done.size, @by_rank.size, (1 << 56) - @climbed)
 
-    @widen(network)
-    @descend(network, edit trail)
+    chart.count_turn(network)
+    @widen(network, chart)
+    @descend(network, chart, edit trail)
     proof pigeonhole_in_range(@done.keys(), junction => junction, 0, network.junctions.size)
   }
 }
@@ -121,8 +124,8 @@ pub spec fn Survey.extends(self, earlier: Survey) -> Bool {
 }
 
 // Gives a turn to each search that doesn't depend on which junction is wanted.
-fn Survey.widen(edit self, network: Network) {
-  proved require @is_sound(network), not @is_complete()
+fn Survey.widen(edit self, network: Network, chart: Chart) {
+  proved require @is_sound(network), chart.is_of(network), not @is_complete()
   claim terminates
   claim never panics
   claim @is_sound(network), @extends(old self), @has_climbed_from(old self)
@@ -132,7 +135,7 @@ fn Survey.widen(edit self, network: Network) {
 
   var trail = replace(edit @from_near, [])
   if trail.is_empty() { trail.push(@near.key_at(0)) }
-  @descend(network, edit trail)
+  @descend(network, chart, edit trail)
   @from_near = trail
 }
 
@@ -156,8 +159,9 @@ fn Survey.climb(edit self, network: Network) {
 }
 
 // Takes a turn of a depth-first search downstream, which finishes junctions on its way back up.
-fn Survey.descend(edit self, network: Network, edit trail: List<Size>) {
-  proved require @is_sound(network), every at in trail { at < network.junctions.size }
+fn Survey.descend(edit self, network: Network, chart: Chart, edit trail: List<Size>) {
+  proved require @is_sound(network), chart.is_of(network)
+  proved require every at in trail { at < network.junctions.size }
   claim terminates
   claim never panics
   claim @is_sound(network), @extends(old self), every at in trail { at < network.junctions.size }
@@ -167,14 +171,15 @@ fn Survey.descend(edit self, network: Network, edit trail: List<Size>) {
       and @climbed == old @climbed)
 
   at = trail.last() else return
-  if @is_settled(network, at) {
+  if @is_settled(network, chart, at) {
     _ = trail.pop()
     return
   }
 
   junction = network.junctions[at]
   turns = @descended.get(at) else 0
-  if junction.outflows.get(turns) is some(n) and not @is_settled(network, network.links[n].to) {
+  if junction.outflows.get(turns) is some(n)
+      and not @is_settled(network, chart, network.links[n].to) {
     trail.push(network.links[n].to)
   } else if turns < junction.outflows.size
       or turns - junction.outflows.size < junction.inflows.size {
@@ -186,8 +191,8 @@ fn Survey.descend(edit self, network: Network, edit trail: List<Size>) {
 
 // Whether a junction is done, or is known to stray. One that led to the point would be waiting once
 // all below it was done, and until then would be above one that's waiting.
-fn Survey.is_settled(self, network: Network, at: Size) -> Bool {
-  proved require @is_sound(network), at < network.junctions.size
+fn Survey.is_settled(self, network: Network, chart: Chart, at: Size) -> Bool {
+  proved require @is_sound(network), chart.is_of(network), at < network.junctions.size
   claim terminates
   claim never panics
   claim if result {
@@ -203,6 +208,7 @@ fn Survey.is_settled(self, network: Network, at: Size) -> Bool {
 
   lowest = @by_rank.peek() else return true
   network.junctions[at].rank > lowest.rank
+    or chart.rules_out(proof_only(network), at, network.links[@scope.outlet].from)
     or (@descended.get(at) else 0) >= network.junctions[at].outflows.size
 }
 

@@ -12,7 +12,8 @@ fn survey_above(network: Network, reach: Name, within: Distance? = none) -> Surv
 
 fn Survey.describe(edit self, network: Network, junction: Name) -> Text {
   at = network.junctions.find_where(j => j.name == junction) else panic("{junction} is missing")
-  @extend_to(network, at)
+  var chart = Chart.new(proof_only(network))
+  @extend_to(network, edit chart, at)
   place = @done.get(at) else return "not surveyed"
   ways = place.ways.map(n => Text(network.links[n].name)).sorted()
   "{shown(place.distance)} {place.share.name} [{ways.join(" ")}]"
