@@ -5,6 +5,10 @@
 // once the surveys have cost as much as a pass over all the links, the chart makes that pass. It
 // marks every junction for the next 64 points at once, with a bit for each that it leads to. That's
 // exact, whatever the ranks, and queries that are quick anyway seldom pay for it.
+//
+// The passes are quadratic in all, though by a small factor. So the first also finds each
+// junction's height, which doesn't depend on the ranks either, and on most rivers leaves no need
+// for the rest.
 import ./drainage { leads }
 import ./flow { Link, is_route }
 import ./network { Network }
@@ -19,10 +23,11 @@ pub type Chart {
   tops: List<Size>,  // For each query in turn, the junction at the top of its point's link.
   query: Size = 0,
   marked_until: Size = 0,  // The first query that the last pass didn't cover.
-  turns: Size = 0,         // The turns that surveys have taken since then, up to what a pass costs.
-  // Both are empty until the first pass.
-  hops: List<Hop> = [],    // All the links, with those that end furthest down first.
-  marks: List<u64> = [],   // By junction.
+  turns: Size = 0,  // The turns that surveys have taken since then, up to what a pass costs.
+  // These are empty until the first pass.
+  hops: List<Hop> = [],  // All the links, with those that end furthest down first.
+  heights: List<Size> = [],  // By junction, the most links on any way from it to a dead end.
+  marks: List<u64> = [],  // By junction.
 }
 
 // With no `tops`, it never makes a pass.
@@ -35,8 +40,8 @@ pub fn Chart.new(network: ProofOnly<Network>, take tops: List<Size> = []) -> Cha
 
 pub fn Chart.start_query(edit self, query: Size) { @query = query }
 
-// Whether the marks show that water from a junction never gets to `top`. They're true of any two
-// junctions, since one that leads to `top` leads to all that it does.
+// Whether the chart shows that water from a junction never gets to `top`. This is safe for any
+// `top`, since a junction that leads to it is at least as high, and has all its marks.
 pub fn Chart.rules_out(self, network: ProofOnly<Network>, at: Size, top: Size) -> Bool {
   proved require @is_of(network), at < network.junctions.size, top < network.junctions.size
   claim terminates
@@ -46,12 +51,16 @@ pub fn Chart.rules_out(self, network: ProofOnly<Network>, at: Size, top: Size) -
   if @marks.is_empty() { return false }
 
   prove every route: Route {
-    if is_route(network.links, route.links, at, top) { covers(@marks[at], @marks[top]) }
+    if is_route(network.links, route.links, at, top) { @could_lead(at, top) }
   } by {
-    marks_carry_up(network, @marks, route.links, at, top)
+    routes_agree(network, self, route.links, at, top)
   }
 
-  not covers(@marks[at], @marks[top])
+  not @could_lead(at, top)
+}
+
+fn Chart.could_lead(self, at: Size, top: Size) -> Bool {
+  @heights[at] >= @heights[top] and covers(@marks[at], @marks[top])
 }
 
 // Counts a survey's turn, and makes a pass if one is now worth its cost.
@@ -64,7 +73,11 @@ pub fn Chart.count_turn(edit self, network: Network) {
   if @turns < network.links.size / links_per_turn {
     @turns += 1
   } else if @marked_until <= @query < @tops.size {
-    if @hops.is_empty() { @hops = hops_up(network) }
+    if @marks.is_empty() {
+      @hops = hops_up(network)
+      @heights = heights_of(network, @hops)
+    }
+
     @marked_until = min(@query + 64, @tops.size)
     @marks = marks_for(network, @hops, @tops[@query..@marked_until])
     @turns = 0
@@ -79,6 +92,23 @@ fn hops_up(network: Network) -> List<Hop> {
   var hops = network.links.map(link => Hop { from: link.from, to: link.to })
   hops.sort_by_int(hop => -1 - network.junctions[hop.to].rank)
   hops
+}
+
+fn heights_of(network: Network, hops: [Hop]) -> List<Size> {
+  proved require go_up(network, hops)
+  claim terminates
+  claim never panics
+  claim fall_downstream(network, result)
+
+  var heights = List.filled(network.junctions.size, Size(0))
+  for done, hop in hops {
+    invariant heights.size == network.junctions.size and every height in heights { height <= done }
+    invariant every earlier in hops[..done] { heights[earlier.from] > heights[earlier.to] }
+
+    heights[hop.from] = max(heights[hop.from], heights[hop.to] + 1)
+  }
+
+  heights
 }
 
 fn marks_for(network: Network, hops: [Hop], tops: [Size]) -> List<u64> {
@@ -104,8 +134,10 @@ fn covers(upper: u64, lower: u64) -> Bool { (upper & lower) == lower }
 
 pub spec fn Chart.is_of(self, network: Network) -> Bool {
   (every top in @tops { top < network.junctions.size })
-    and (@hops.is_empty() or go_up(network, @hops))
-    and (@marks.is_empty() or are_carried_up(network, @marks))
+    and (@marks.is_empty()
+      or (go_up(network, @hops)
+        and fall_downstream(network, @heights)
+        and are_carried_up(network, @marks)))
 }
 
 // Whether these are the links, in falling order of the rank at their downstream ends.
@@ -123,17 +155,22 @@ spec fn go_up(network: Network, hops: [Hop]) -> Bool {
     }
 }
 
+spec fn fall_downstream(network: Network, heights: [Size]) -> Bool {
+  heights.size == network.junctions.size
+    and every link in network.links { heights[link.from] > heights[link.to] }
+}
+
 // Whether the top of each link has all the marks of its foot.
 spec fn are_carried_up(network: Network, marks: [u64]) -> Bool {
   marks.size == network.junctions.size
     and every link in network.links { covers(marks[link.from], marks[link.to]) }
 }
 
-proof fn marks_carry_up(network: Network, marks: [u64], route: [Link], from: Size, to: Size) {
-  require are_carried_up(network, marks), from < marks.size, to < marks.size
-  claim if is_route(network.links, route, from, to) { covers(marks[from], marks[to]) }
+proof fn routes_agree(network: Network, chart: Chart, route: [Link], from: Size, to: Size) {
+  require chart.is_of(network), from < chart.marks.size, to < chart.marks.size
+  claim if is_route(network.links, route, from, to) { chart.could_lead(from, to) }
 
   if is_route(network.links, route, from, to) and route.first() is some(link) {
-    marks_carry_up(network, marks, route[1..], link.to, to)
+    routes_agree(network, chart, route[1..], link.to, to)
   }
 }

@@ -39,3 +39,18 @@ test "a chart makes no pass until the surveys have cost as much" {
   chart.count_turn(network)
   expect not chart.marks.is_empty()
 }
+
+test "heights rule out the rest of a side channel for queries that no pass has covered" {
+  var network = Network.new()
+  for n in 0..10 {
+    network.add(Reach { name: "a{n}", from: "a{n}", to: "a{n + 1}", length: 1 })
+    network.add(Reach { name: "b{n}", from: "b{n}", to: "b{n + 1}", length: 1 })
+    network.add(Reach { name: "cut{n}", from: "a{n}", to: "b{n}", length: 1 })
+  }
+
+  var chart = Chart.new(proof_only(network), [0])
+  chart.count_turn(network)
+  top_of = Map.of(network.links, link => (link.name, link.from))
+  expect chart.rules_out(proof_only(network), top_of["a6"], top_of["b4"])
+  expect not chart.rules_out(proof_only(network), top_of["a4"], top_of["b4"])
+}
