@@ -1,13 +1,15 @@
 #!/bin/sh
-# `balance` has to be quick whatever the order of the reaches. This runs it on each network as listed,
-# reversed and shuffled. A run takes a second or so, and one that was quadratic would take minutes.
+# `balance` has to be quick whatever the order of the reaches, and with a few gauges offline. This runs
+# it on each network as listed, reversed and shuffled. A run takes a second or so, and one that was
+# quadratic would take minutes.
 set -eu
 export LC_ALL=C
 
 seconds=20
 
-# Takes a size n and an awk program, which describes a network by calling `reach` and `gauged`, and
-# may give its balance by calling `row`. Each reach has length 10, and each gauge is at offset 5.
+# Takes a size n and an awk program, which describes a network by calling `reach`, `gauged` and
+# `offline`, and may give its balance by calling `row`. Each reach has length 10, and each gauge is at
+# offset 5.
 network() {
   : > rows
   awk -v n="$1" -v OFS=, '
@@ -17,9 +19,10 @@ network() {
       if (has_gauge) print name, name, 5 > "gauges.csv"
     }
     function gauged(name, from, to) { reach(name, from, to, 1) }
+    function offline(name) { print name > "offline.csv" }
     function row(query, name, distance, share) { print query, name, name, 5, distance, share > "rows" }
     BEGIN {
-      print "gauge,reach,offset" > "gauges.csv"
+      print "gauge,reach,offset" > "gauges.csv"; offline("gauge")
       '"$2"'
       line[0] = "reach,from,to,length"
       for (k = 0; k <= lines; k++) print line[k] > "listed.csv"
@@ -70,6 +73,36 @@ echo "a basin in which 3 junctions in 10 fork"
 network 50000 'for (i = 1; i <= n; i++) for (arm = below(10) < 3; arm >= 0; arm--)
   reach("r" i "." arm, "j" i, "j" (i - 1 - below(i < 100 ? i : 100)), below(10) < 3)'
 expect_quick --within 100
+
+echo "a river whose creeks split, and an offline gauge on another river"
+network 25000 'for (i = 0; i < n; i++) {
+  gauged("main" i, "j" i, "j" (i + 1)); gauged("left" i, "s" i, "j" i); reach("right" i, "s" i, "j" (i + 1))
+  row("main" i, "left" i, 10, "all"); if (i) row("main" i, "main" (i - 1), 10, "all")
+}
+gauged("far", "a", "b"); offline("far")'
+expect_quick --offline offline.csv
+expect_quick --offline offline.csv --within 20
+
+echo "a river whose ditches rejoin it, with every 20th creek offline"
+network 50000 'for (i = 0; i < n; i++) {
+  gauged("main" i, "j" i, "j" (i + 1)); gauged("head" i, "s" i, "f" i)
+  gauged("creek" i, "f" i, "j" i); gauged("ditch" i, "f" i, "j" (i + 1))
+  if (i % 20) { row("creek" i, "head" i, 10, "part"); row("main" i, "creek" i, 10, "all") }
+  else { offline("creek" i); row("main" i, "head" i, 20, "part") }
+  row("ditch" i, "head" i, 10, "part")
+  if (i) { row("main" i, "main" (i - 1), 10, "all"); row("main" i, "ditch" (i - 1), 10, "all") }
+}'
+expect_quick --offline offline.csv
+expect_quick --offline offline.csv --within 20
+
+echo "a river with pipes from one lake, of which every 20th is offline"
+network 100000 'for (i = 0; i < n; i++) {
+  gauged("main" i, "j" i, "j" (i + 1)); gauged("pipe" i, "lake", "j" i)
+  if (i % 20) row("main" i, "pipe" i, 10, "all"); else offline("pipe" i)
+  if (i) row("main" i, "main" (i - 1), 10, "all")
+}'
+expect_quick --offline offline.csv
+expect_quick --offline offline.csv --within 20
 
 # Rivers of several channels, made by repeating a random section. Every reach from one section to the
 # next is gauged, so no balance depends on more than a section or two. The channels have different
