@@ -519,8 +519,7 @@ fn Index.answer(self, query: Query, link: Size, edit chart: Chart) -> List<Inflo
   base = @network.links[link].length - query.point.offset
   scope = Scope { outlet: link, base, within: query.within }
   proof placements_fit(self)
-  feet = @proposed_feet(query, scope, edit chart)
-  chosen = inflow.choose(@network, @working(), edit chart, scope, feet)
+  chosen = @choose(query, scope, edit chart)
   prove every item in chosen { @is_lowest(item.link, 0, item.spot) }
   var found = chosen.map(item => Inflow {
     gauge: @gauges[item.spot.gauge],
@@ -534,25 +533,37 @@ fn Index.answer(self, query: Query, link: Size, edit chart: Chart) -> List<Inflo
   found
 }
 
-// Returns the junctions just below a query's rows, once stand-ins have replaced the offline ones.
-// The point's own link has no working gauge that counts.
-fn Index.proposed_feet(self, query: Query, scope: Scope, edit chart: Chart) -> List<Size> {
+// Chooses a query's rows, with stand-ins in place of the offline ones. The point's own link has no
+// working gauge that counts.
+fn Index.choose(self, query: Query, scope: Scope, edit chart: Chart) -> List<Exposed> {
   proved require scope.is_in(@network), chart.is_of(@network)
   claim terminates
   claim never panics
-  claim chart.is_of(@network), every at in result { at < @network.junctions.size }
+  claim chart.is_of(@network), inflow.are_apart(@network, result)
+  claim every item in result { inflow.is_right(@network, @working(), scope, item) }
+  claim inflow.drops_none(@network, @working(), scope, result)
 
   proof placements_fit(self)
+  var rows: List<Exposed>? = none
+  if query.first_of(@placements[scope.outlet]) is none {
+    found = inflow.choose(@network, @placements, edit chart, scope)
+    if @offline.is_empty() or found.all(row => first_from(@working()[row.link], 0) == row.spot) {
+      return found
+    }
 
-  // Stand-ins cost a balance each, and only matter if one of the rows wouldn't be exposed anyway.
-  if @offline.is_empty() or not inflow.could_expose_more(@network, @working(), edit chart, scope) {
-    return []
+    rows = found
   }
 
-  // An offline gauge on that link is replaced by its balance, which has no limit.
-  within = if query.first_of(@placements[scope.outlet]) is none { scope.within } else { none }
-  rows = inflow.choose(@network, @placements, edit chart, Scope { ..scope, within })
-  stand_ins.propose(@network, @placements, @working(), edit chart, scope, rows)
+  // Stand-ins cost a balance each, and only matter if one of the rows wouldn't be exposed anyway.
+  if not inflow.could_expose_more(@network, @working(), edit chart, scope) {
+    return inflow.choose(@network, @working(), edit chart, scope)
+  }
+
+  // An offline gauge on the point's own link is replaced by its balance, which has no limit.
+  replaced =
+    rows else inflow.choose(@network, @placements, edit chart, Scope { ..scope, within: none })
+  feet = stand_ins.propose(@network, @placements, @working(), edit chart, scope, replaced)
+  inflow.choose(@network, @working(), edit chart, scope, feet)
 }
 
 // Returns the first gauge that counts on the point's own link.
