@@ -28,7 +28,7 @@ type Choice {
   to_open: List<Size>,
   to_shade: List<Size> = [],
   exposed: List<Exposed> = [],
-  opens_below: Bool = false,  // Whether to open all that's below an open junction.
+  is_supposing: Bool = false,  // Whether a junction may be shaded with no exposed gauge above it.
 }
 
 // Returns the inflow gauges of a point, given that none is on its own link. The junctions in
@@ -61,38 +61,61 @@ pub fn choose(
   chosen
 }
 
-// Whether some gauge that isn't exposed might be, if there were more gauges to set others aside,
-// within the limit or beyond it. At most, they'd open every junction that's below an open one.
+// Whether some working gauge that isn't exposed might be, if the gauges that are offline or beyond
+// the limit could set others aside. At most, each that ends at an open junction would shade it.
 pub fn could_expose_more(
   network: Network,
-  placements: [Placements],
+  all: [Placements],
+  working: [Placements],
   edit chart: Chart,
   scope: Scope,
 ) -> Bool {
-  proved require scope.is_in(network), fit(network, placements), chart.is_of(network)
+  proved require scope.is_in(network),
+    fit(network, all),
+    fit(network, working),
+    chart.is_of(network)
   claim terminates
   claim never panics
   claim chart.is_of(network)
 
   var survey = Survey.new(network, scope)
-  var choice = Choice { to_open: [network.links[scope.outlet].from] }
-  choice.settle(network, placements, edit chart, edit survey)
+  var choice = Choice { to_open: [network.links[scope.outlet].from], is_supposing: true }
+  choice.settle(network, working, edit chart, edit survey)
   exposed = choice.exposed.size
 
-  choice.opens_below = true
-  for at in choice.open {
-    if survey.done.get(at) is some(place) { choice.to_open.append(ends(network, place.ways)) }
-  }
+  var checked = 0, has_left_survey = false
+  while checked < choice.open.size and choice.exposed.size == exposed {
+    invariant survey.is_sound(network) and chart.is_of(network)
+    invariant choice.is_sound(network, working, survey) and choice.is_supposing
+    decreases network.junctions.size - checked
 
-  choice.settle(network, placements, edit chart, edit survey)
+    proof pigeonhole_in_range(choice.open.keys(), at => at, 0, network.junctions.size)
+    at = choice.open.key_at(checked)
+    checked += 1
+    if not survey.leaves_out(at) and not has_gauge_above(network, all, at) { continue }
 
-  // If one junction beyond the survey is open, then any of them could be.
-  if choice.open.any(at => not survey.done.has(at)) {
-    choice.to_open.append(ends(network, survey.ways_in(proof_only(network))))
-    choice.settle(network, placements, edit chart, edit survey)
+    spec earlier = survey
+    survey.extend_to(network, edit chart, at)
+    proof survives_extension(network, working, choice, earlier, survey)
+    if survey.done.has(at) {
+      choice.to_shade.push(at)
+    } else if not has_left_survey {
+      // If one junction beyond the survey is open, then any of them could be shaded.
+      has_left_survey = true
+      choice.to_shade.append(ends(network, survey.ways_in(proof_only(network))))
+    }
+
+    choice.settle(network, working, edit chart, edit survey)
   }
 
   choice.exposed.size > exposed
+}
+
+// Whether any link that ends at a junction has a gauge.
+fn has_gauge_above(network: Network, placements: [Placements], at: Size) -> Bool {
+  proved require placements.size == network.links.size, at < network.junctions.size
+
+  network.junctions[at].inflows.any(n => first_from(placements[n], 0) is not none)
 }
 
 // Returns the junctions that these links flow to.
@@ -117,13 +140,13 @@ fn Choice.settle(
   claim terminates
   claim never panics
   claim survey.is_sound(network), survey.scope == old survey.scope, chart.is_of(network)
-  claim @is_sound(network, placements, survey), @is_settled()
+  claim @is_sound(network, placements, survey), @is_settled(), @is_supposing == old @is_supposing
 
   proof pigeonhole_in_range(@open.keys(), at => at, 0, network.junctions.size)
   proof pigeonhole_in_range(@shaded.keys(), at => at, 0, network.junctions.size)
   while not @is_settled() {
     invariant survey.is_sound(network) and survey.scope == old survey.scope and chart.is_of(network)
-    invariant @is_sound(network, placements, survey)
+    invariant @is_sound(network, placements, survey) and @is_supposing == old @is_supposing
     invariant @open.size + @shaded.size <= 2 * network.junctions.size
     decreases (
       2 * network.junctions.size - @open.size - @shaded.size,
@@ -132,7 +155,16 @@ fn Choice.settle(
 
     if @to_shade.is_empty() {
       spec earlier = survey
-      survey.extend_to(network, edit chart, @to_open[@to_open.size - 1])
+      at = @to_open[@to_open.size - 1]
+      if not @open.has(at) {
+        // A junction's distance and ways only matter to a gauge just above it, and can cost far
+        // more than opening it does.
+        survey.keep_up_with(network, edit chart, at)
+        if not survey.is_through_with(at) and has_gauge_above(network, placements, at) {
+          survey.extend_to(network, edit chart, at)
+        }
+      }
+
       proof survives_extension(network, placements, self, earlier, survey)
       @open_next(network, placements, survey)
     } else {
@@ -152,18 +184,18 @@ fn Choice.open_next(edit self, network: Network, placements: [Placements], surve
   proved require fit(network, placements),
     survey.is_true(network),
     @is_sound(network, placements, survey)
-  proved require @to_open.last() is some(at) and (survey.done.has(at) or survey.is_complete())
+  proved require @to_open.last() is some(at)
+    and (@open.has(at)
+      or survey.is_through_with(at)
+      or not has_gauge_above(network, placements, at))
   claim terminates
   claim never panics
   claim @is_sound(network, placements, survey), @is_further_on(old self)
 
   at = @to_open.pop() else panic("there's a junction to open")
-  if not @open.add(at) { return }
+  if not @open.add(at) or survey.leaves_out(at) { return }
 
-  // If the survey stopped short of it, then it and all that's above it are beyond the limit.
-  place = survey.done.get(at) else return
-  if @opens_below { @to_open.append(ends(network, place.ways)) }
-
+  foot = survey.done.get(at)
   inflows = network.junctions[at].inflows
   for count, link in inflows {
     invariant @open.has(at) and @open.size > old @open.size and @shaded.size == old @shaded.size
@@ -175,24 +207,26 @@ fn Choice.open_next(edit self, network: Network, placements: [Placements], surve
     invariant every n in inflows[..count] { @has_followed(network, placements, survey, n) }
     invariant every item in @exposed { not inflows[count..].has(item.link) }
 
-    @go_up(network, placements, survey, link, place)
+    @go_up(network, placements, survey, link, foot)
   }
 }
 
-// Exposes a link's lowest gauge, or opens its top. `place` is its downstream end.
+// Exposes a link's lowest gauge, or opens its top. `foot` is its downstream end, which needn't be
+// done if it has no gauge.
 fn Choice.go_up(
   edit self,
   network: Network,
   placements: [Placements],
   survey: Survey,
   link: Size,
-  place: Place,
+  foot: read Place?,
 ) {
   proved require fit(network, placements),
     survey.is_true(network),
     @is_orderly(network, placements, survey)
   proved require link < network.links.size, @open.has(network.links[link].to)
-  proved require survey.done.get(network.links[link].to) == place,
+  proved require foot is not none or first_from(placements[link], 0) is none
+  proved require survey.done.get(network.links[link].to) == foot,
     every item in @exposed { item.link != link }
   claim terminates
   claim never panics
@@ -207,8 +241,12 @@ fn Choice.go_up(
 
   claim every item in @exposed { item.link == link or (old @exposed).has(item) }
 
-  proof goes_further(network, survey.scope, network.links[link], place.distance)
+  proof if foot is some(place) {
+    goes_further(network, survey.scope, network.links[link], place.distance)
+  }
+
   if first_from(placements[link], 0) is some(spot)
+      and foot is some(place)
       and is_within(place.distance + spot.offset, survey.scope.within) {
     @exposed.push(Exposed {
       link,

@@ -555,7 +555,7 @@ fn Index.choose(self, query: Query, scope: Scope, edit chart: Chart) -> List<Exp
   }
 
   // Stand-ins cost a balance each, and only matter if one of the rows wouldn't be exposed anyway.
-  if not inflow.could_expose_more(@network, @working(), edit chart, scope) {
+  if not inflow.could_expose_more(@network, @placements, @working(), edit chart, scope) {
     return inflow.choose(@network, @working(), edit chart, scope)
   }
 

@@ -70,7 +70,7 @@ pub fn Survey.is_complete(self) -> Bool { @near.is_empty() }
 // Returns the links from junctions that aren't done to those that are.
 pub fn Survey.ways_in(self, network: ProofOnly<Network>) -> List<Size> {
   proved require @is_sound(network)
-  claim every n in result { n < network.links.size }
+  claim every n in result { n < network.links.size and @done.has(network.links[n].to) }
 
   var ways = List<Size>()
   for _, known in @waiting { ways.extend(known.ways) }
@@ -116,7 +116,31 @@ pub fn Survey.extend_to(edit self, network: Network, edit chart: Chart, at: Size
   }
 }
 
-fn Survey.is_through_with(self, at: Size) -> Bool { @done.has(at) or @is_complete() }
+// Goes on for only as long as it takes to go up the links that end at this junction. That's enough
+// to keep a caller who goes up the river from getting far beyond the limit.
+pub fn Survey.keep_up_with(edit self, network: Network, edit chart: Chart, at: Size) {
+  proved require @is_sound(network), chart.is_of(network), at < network.junctions.size
+  claim terminates
+  claim never panics
+  claim @is_sound(network), chart.is_of(network), @extends(old self)
+  claim if (old self).is_complete() { identical(self, old self) }
+
+  @finish_if_ready(network, at)
+  for _ in 0..=network.junctions[at].inflows.size {
+    invariant @is_sound(network) and chart.is_of(network) and @extends(old self)
+    invariant if (old self).is_complete() { identical(self, old self) }
+
+    if @is_through_with(at) { return }
+    chart.count_turn(network)
+    @widen(network, chart)
+  }
+}
+
+pub fn Survey.is_through_with(self, at: Size) -> Bool { @done.has(at) or @is_complete() }
+
+// Whether the survey has stopped short of a junction, so that it and all that's above it are beyond
+// the limit.
+pub fn Survey.leaves_out(self, at: Size) -> Bool { @is_complete() and not @done.has(at) }
 
 // Whether this has kept all that an earlier state of the survey had done.
 pub spec fn Survey.extends(self, earlier: Survey) -> Bool {

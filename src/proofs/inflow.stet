@@ -24,9 +24,7 @@ spec fn Choice.is_orderly(
   placements.size == network.links.size
     and network.links.get(survey.scope.outlet) is some(outlet)
     and @will_open(outlet.from)
-    and (every at in @open {
-      at < network.junctions.size and (survey.done.has(at) or survey.is_complete())
-    })
+    and (every at in @open { at < network.junctions.size })
     and (every at in @to_open { at < network.junctions.size })
     and (every at in @to_shade { survey.done.has(at) and @is_below_exposed(network, at) })
     and (every at in @shaded {
@@ -51,7 +49,7 @@ spec fn Choice.is_orderly(
 }
 
 spec fn Choice.is_below_exposed(self, network: Network, at: Size) -> Bool {
-  any item in @exposed {
+  @is_supposing or any item in @exposed {
     item.link < network.links.size and leads(network.links, network.links[item.link].to, at)
   }
 }
@@ -65,13 +63,13 @@ spec fn Choice.has_followed(
   n: Int,
 ) -> Bool {
   link = network.links.get(n) else return true
-  place = survey.done.get(link.to) else return true
-  if not @open.has(link.to) or n >= placements.size { return true }
-  if first_from(placements[n], 0) is some(spot)
-      and not is_beyond(place.distance + spot.offset, survey.scope.within) {
-    any item in @exposed { item.link == n }
-  } else {
+  if not @open.has(link.to) or survey.leaves_out(link.to) or n >= placements.size { return true }
+  spot = first_from(placements[n], 0) else return @will_open(link.from)
+  place = survey.done.get(link.to) else return false
+  if is_beyond(place.distance + spot.offset, survey.scope.within) {
     @will_open(link.from)
+  } else {
+    any item in @exposed { item.link == n }
   }
 }
 
@@ -99,6 +97,7 @@ spec fn Choice.ends_with(
 ) -> Bool {
   survey.is_true(network)
     and @is_sound(network, placements, survey)
+    and not @is_supposing
     and @to_open.is_empty()
     and @to_shade.is_empty()
     and chosen.all_distinct(item => item.link)
