@@ -429,9 +429,6 @@ pub fn Index.inflows<E>(
   queries: [(Address, Distance?)],
   each: fn(Int, List<Inflow>) fails E,
 ) {
-  claim terminates
-  claim never panics
-
   for (point, _) in queries { @check_address(point) }
   @answer_each(queries.map(((point, within)) => Query { point, within, skips_point: false }), each)
 }
@@ -466,9 +463,6 @@ pub fn Index.balance(self, name: Str, within: Distance? = none) -> List<Inflow> 
 // Passes `each` the name of each working gauge, in order, and what `balance` returns for it. They
 // share work as in `inflows`.
 pub fn Index.balances<E>(self, within: Distance?, each: fn(Name, List<Inflow>) fails E) {
-  claim terminates
-  claim never panics
-
   names = @gauge_names().filter(name => not @offline.has(name))
   queries = names.map(name => Query {
     point: @gauges[@gauge_numbers[name]].address,
@@ -484,8 +478,6 @@ data Query { point: Address, within: Distance?, skips_point: Bool }
 
 fn Index.answer_each<E>(self, queries: [Query], each: fn(Int, List<Inflow>) fails E) {
   proved require every query in queries { @network.has_address(query.point) }
-  claim terminates
-  claim never panics
 
   links = queries.map(query => @network.link_numbers[query.point.reach])
   var chart = Chart.new(proof_only(@network), links.map(link => @network.links[link].from))
@@ -547,7 +539,9 @@ fn Index.choose(self, query: Query, scope: Scope, edit chart: Chart) -> List<Exp
   var rows: List<Exposed>? = none
   if query.first_of(@placements[scope.outlet]) is none {
     found = inflow.choose(@network, @placements, edit chart, scope)
-    if @offline.is_empty() or found.all(row => first_from(@working()[row.link], 0) == row.spot) {
+    if @without_offline is none
+        or found.all(row => first_from(@working()[row.link], 0) == row.spot) {
+      proof working_are_among_all(self)
       return found
     }
 

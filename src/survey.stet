@@ -230,6 +230,8 @@ fn Survey.is_settled(self, network: Network, chart: Chart, at: Size) -> Bool {
   if @done.has(at) { return true }
   if @waiting.has(at) { return false }
 
+  proof is_above_waiting(network, self, at)
+  proof is_waiting_if_clear(network, self, at)
   lowest = @by_rank.peek() else return true
   network.junctions[at].rank > lowest.rank
     or chart.rules_out(proof_only(network), at, network.links[@scope.outlet].from)

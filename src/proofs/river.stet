@@ -44,6 +44,14 @@ proof fn placements_fit(index: Index) {
   claim every link, placed in index.working() { index.is_lowest(link, 0, first_from(placed, 0)) }
 }
 
+proof fn working_are_among_all(index: Index) {
+  claim every link, placed in index.working() {
+    if first_from(placed, 0) is some(spot) {
+      first_from(index.placements[link], 0) is some(lowest) and lowest.offset <= spot.offset
+    }
+  }
+}
+
 // Water can't leave a reach and come back to it, and no route has a negative length.
 proof fn flows_directly_or_from_above(
   network: Network,

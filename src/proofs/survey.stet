@@ -107,6 +107,46 @@ proof fn route_is_met(network: Network, survey: Survey, at: Size, route: [Link])
   }
 }
 
+// A junction that leads to the point is done, or is no further down in rank than one that's
+// waiting.
+proof fn is_above_waiting(network: Network, survey: Survey, at: Size) {
+  require survey.is_sound(network), at < network.junctions.size, not survey.done.has(at)
+  claim if leads(network.links, at, survey.scope.top(network)) {
+    any other, _ in survey.waiting { network.junctions[other].rank >= network.junctions[at].rank }
+  }
+
+  prove every route: Route {
+    if is_route(network.links, route.links, at, survey.scope.top(network)) {
+      any other, _ in survey.waiting { network.junctions[other].rank >= network.junctions[at].rank }
+    }
+  } by {
+    route_is_met(network, survey, at, route.links)
+  }
+}
+
+// If all is done below a junction that leads to the point, then the survey has come to it.
+proof fn is_waiting_if_clear(network: Network, survey: Survey, at: Size) {
+  require survey.is_sound(network), not survey.done.has(at), not survey.waiting.has(at)
+  claim if survey.is_clear_below(network, at) {
+    not leads(network.links, at, survey.scope.top(network))
+  }
+
+  prove every route: Route {
+    if is_route(network.links, route.links, at, survey.scope.top(network)) {
+      not survey.is_clear_below(network, at)
+    }
+  } by {
+    if route.links.first() is some(link) {
+      drainage.route_leads(
+        network.links,
+        Route { links: route.links[1..] },
+        link.to,
+        survey.scope.top(network),
+      )
+    }
+  }
+}
+
 // Ranks rise downstream, so nothing is left below the waiting junction that's furthest down.
 proof fn lowest_is_clear(network: Network, survey: Survey, at: Size) {
   require survey.is_sound(network), survey.waiting.has(at)
