@@ -1,0 +1,42 @@
+# What balances.sh and sections.sh share. They run `balance` on each network as listed, reversed and
+# shuffled. A run takes a second or so, and one that was quadratic would take minutes.
+export LC_ALL=C
+
+seconds=20
+
+# Takes a size n and an awk program, which describes a network by calling `reach`, `gauged` and
+# `offline`, and may give its balance by calling `row`. Each reach has length 10, and each gauge is at
+# offset 5.
+network() {
+  : > rows
+  awk -v n="$1" -v OFS=, '
+    function below(k) { seed = (seed ? seed : 1) * 48271 % 2147483647; return seed % k }
+    function reach(name, from, to, has_gauge) {
+      line[++lines] = name "," from "," to ",10"
+      if (has_gauge) print name, name, 5 > "gauges.csv"
+    }
+    function gauged(name, from, to) { reach(name, from, to, 1) }
+    function offline(name) { print name > "offline.csv" }
+    function row(query, name, distance, share) { print query, name, name, 5, distance, share > "rows" }
+    BEGIN {
+      print "gauge,reach,offset" > "gauges.csv"; offline("gauge")
+      '"$2"'
+      line[0] = "reach,from,to,length"
+      for (k = 0; k <= lines; k++) print line[k] > "listed.csv"
+      for (k = 0; k <= lines; k++) print line[k ? lines + 1 - k : 0] > "reversed.csv"
+      print line[0] > "shuffled.csv"
+      for (k = lines; k > 0; k--) { pick = 1 + below(k); print line[pick] > "shuffled.csv"; line[pick] = line[k] }
+    }'
+}
+
+# Takes the options for `balance`. Every order has to give the rows of the network, or if it has
+# none, the same rows as the first order does.
+expect_quick() {
+  sort -t, -k1,1 -k5,5n -k2,2 rows > expected
+  for order in listed reversed shuffled; do
+    timeout $seconds "$PROGRAM" --reaches $order.csv --gauges gauges.csv balance "$@" > out ||
+      { echo "failed or crawled: $order $*"; exit 1; }
+    test -s expected || tail -n +2 out > expected
+    tail -n +2 out | cmp expected -
+  done
+}
