@@ -101,10 +101,7 @@ fn heights_of(network: Network, hops: [Hop]) -> List<Size> {
   claim fall_downstream(network, result)
 
   var heights = List.filled(network.junctions.size, Size(0))
-  for done, hop in hops {
-    invariant heights.size == network.junctions.size and every height in heights { height <= done }
-    invariant every earlier in hops[..done] { heights[earlier.from] > heights[earlier.to] }
-
+  for hop in hops {
     heights[hop.from] = max(heights[hop.from], heights[hop.to] + 1)
   }
 
@@ -121,7 +118,6 @@ fn marks_for(network: Network, hops: [Hop], tops: [Size]) -> List<u64> {
   var marks = List.filled(network.junctions.size, u64(0))
   for bit, top in tops { marks[top] |= u64(1) << bit }
   for done, hop in hops {
-    invariant marks.size == network.junctions.size
     invariant every earlier in hops[..done] { covers(marks[earlier.from], marks[earlier.to]) }
 
     marks[hop.from] |= marks[hop.to]

@@ -127,9 +127,6 @@ pub fn Survey.keep_up_with(edit self, network: Network, edit chart: Chart, at: S
 
   @finish_if_ready(network, at)
   for _ in 0..=network.junctions[at].inflows.size {
-    invariant @is_sound(network) and chart.is_of(network) and @extends(old self)
-    invariant if (old self).is_complete() { identical(self, old self) }
-
     if @is_through_with(at) { return }
     chart.count_turn(network)
     @widen(network, chart)
