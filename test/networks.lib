@@ -1,5 +1,5 @@
-# What balances.sh and sections.sh share. They run `balance` on each network as listed, reversed and
-# shuffled. A run takes a second or so, and one that was quadratic would take minutes.
+# What balances.sh, sections.sh and outages.sh share. They run `balance` on each network as listed,
+# reversed and shuffled. A run takes a second or so, and one that was quadratic would take minutes.
 export LC_ALL=C
 
 seconds=20
@@ -40,3 +40,31 @@ expect_quick() {
     tail -n +2 out | cmp expected -
   done
 }
+
+# Rivers of several channels, made by repeating a random section. Every reach from one section to the
+# next is gauged, so no balance depends on more than a section or two. The channels have different
+# numbers of junctions, some have long heads or tails, and some meet a lake or the sea.
+sections='
+  channels = 2 + below(4)
+  for (c = 0; c < channels; c++) { pace[c] = 1 + below(3); ends[c] = below(4) }
+  for (cuts = 0; cuts < channels + 3; cuts++) {
+    from[cuts] = below(channels - 1); to[cuts] = from[cuts] + 1 + below(channels - 1 - from[cuts])
+    kind[cuts] = below(8); has_gauge[cuts] = !below(3)
+  }
+  for (i = 0; lines < n; i++) {
+    for (c = 0; c < channels; c++) for (k = 0; k < pace[c]; k++)
+      gauged("r" c "." i "." k, c "." i "." k, k + 1 < pace[c] ? c "." i "." (k + 1) : c "." (i + 1) ".0")
+    for (k = 0; k < cuts; k++) {
+      name = "cut" k "." i; top = from[k] "." i ".0"; foot = to[k] "." i ".0"
+      if (kind[k] == 0) reach(name, top, "sea", has_gauge[k])
+      else if (kind[k] == 1) gauged(name, "lake", foot)
+      else if (kind[k] == 2) {
+        gauged(name, "spring" name, "fork" name)
+        reach("left" name, "fork" name, foot); reach("right" name, "fork" name, "field" name, has_gauge[k])
+      } else reach(name, top, foot, has_gauge[k])
+    }
+  }
+  for (c = 0; c < channels; c++) for (k = 0; k < n / 4; k++) {
+    if (ends[c] == 0) gauged("head" c "." k, "h" c "." (k + 1), k ? "h" c "." k : c ".0.0")
+    if (ends[c] == 1) gauged("tail" c "." k, k ? "t" c "." k : c "." i ".0", "t" c "." (k + 1))
+  }'
