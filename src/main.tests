@@ -633,3 +633,131 @@ test "an operand that's spelled like an option isn't a repeat of it" with scenar
       == CommandResult { stdout: "query," + inflow_header + "sea,bridge,mouth,2.5,2.5,all\n" }
   })
 }
+
+test "a creek's ditch makes its gauge's share part" with scenarios {
+  with_tool(() => {
+    write_reaches(
+      "main0,j0,j1,10 head0,s0,f0,10 creek0,f0,j0,10 ditch0,f0,field0,10 main1,j1,j2,10 "
+        + "head1,s1,f1,10 creek1,f1,j1,10 ditch1,f1,field1,10 main2,j2,j3,10 head2,s2,f2,10 "
+        + "creek2,f2,j2,10 ditch2,f2,field2,10"
+    )
+    write_gauges(
+      "main0,main0,5 head0,head0,5 main1,main1,5 head1,head1,5 main2,main2,5 head2,head2,5"
+    )
+    expect run_command("{both_files} balance --within 20") == CommandResult {
+      stdout: """
+        query,gauge,reach,offset,distance,share
+        main0,head0,head0,5,20,part
+        main1,main0,main0,5,10,all
+        main1,head1,head1,5,20,part
+        main2,main1,main1,5,10,all
+        main2,head2,head2,5,20,part
+
+        """,
+    }
+  })
+}
+
+test "a cut between two channels adds the other's gauge" with scenarios {
+  with_tool(() => {
+    write_reaches(
+      "a1,a1,a2,10 a2,a2,a3,10 b1,b1,b2,10 cut1,a1,b1,10 b2,b2,b3,10 cut0,a0,b0,10 "
+        + "cut2,a2,b2,10 b0,b0,b1,10 a0,a0,a1,10"
+    )
+    write_gauges("a0,a0,5 b0,b0,5 a1,a1,5 b1,b1,5 a2,a2,5 b2,b2,5")
+    expect run_command("{both_files} balance") == CommandResult {
+      stdout: """
+        query,gauge,reach,offset,distance,share
+        a1,a0,a0,5,10,part
+        a2,a1,a1,5,10,part
+        b1,b0,b0,5,10,all
+        b1,a0,a0,5,20,part
+        b2,b1,b1,5,10,all
+        b2,a1,a1,5,20,part
+
+        """,
+    }
+  })
+}
+
+test "an offline gauge on another river changes no balance" with scenarios {
+  with_tool(() => {
+    write_reaches(
+      "main0,j0,j1,10 left0,s0,j0,10 right0,s0,j1,10 main1,j1,j2,10 left1,s1,j1,10 "
+        + "right1,s1,j2,10 main2,j2,j3,10 left2,s2,j2,10 right2,s2,j3,10 far,a,b,10"
+    )
+    write_gauges(
+      "main0,main0,5 left0,left0,5 main1,main1,5 left1,left1,5 main2,main2,5 left2,left2,5 "
+        + "far,far,5"
+    )
+    write_offline("far")
+    expect run_command("{with_offline} balance") == CommandResult {
+      stdout: """
+        query,gauge,reach,offset,distance,share
+        main0,left0,left0,5,10,all
+        main1,left1,left1,5,10,all
+        main1,main0,main0,5,10,all
+        main2,left2,left2,5,10,all
+        main2,main1,main1,5,10,all
+
+        """,
+    }
+  })
+}
+
+test "the gauge above a split stands in for one arm's" with scenarios {
+  with_tool(() => {
+    write_reaches(
+      "main0,j0,j1,10 head0,s0,f0,10 creek0,f0,j0,10 ditch0,f0,j1,10 main1,j1,j2,10 "
+        + "head1,s1,f1,10 creek1,f1,j1,10 ditch1,f1,j2,10 main2,j2,j3,10 head2,s2,f2,10 "
+        + "creek2,f2,j2,10 ditch2,f2,j3,10"
+    )
+    write_gauges(
+      "main0,main0,5 head0,head0,5 creek0,creek0,5 ditch0,ditch0,5 main1,main1,5 "
+        + "head1,head1,5 creek1,creek1,5 ditch1,ditch1,5 main2,main2,5 head2,head2,5 "
+        + "creek2,creek2,5 ditch2,ditch2,5"
+    )
+    write_offline("creek1")
+    expect run_command("{with_offline} balance") == CommandResult {
+      stdout: """
+        query,gauge,reach,offset,distance,share
+        creek0,head0,head0,5,10,part
+        creek2,head2,head2,5,10,part
+        ditch0,head0,head0,5,10,part
+        ditch1,head1,head1,5,10,part
+        ditch2,head2,head2,5,10,part
+        main0,creek0,creek0,5,10,all
+        main1,ditch0,ditch0,5,10,all
+        main1,main0,main0,5,10,all
+        main1,head1,head1,5,20,part
+        main2,creek2,creek2,5,10,all
+        main2,ditch1,ditch1,5,10,all
+        main2,main1,main1,5,10,all
+
+        """,
+    }
+  })
+}
+
+test "an offline pipe from a lake has no stand-in" with scenarios {
+  with_tool(() => {
+    write_reaches(
+      "pipe2,lake,j2,10 main2,j2,j3,10 pipe1,lake,j1,10 main1,j1,j2,10 pipe0,lake,j0,10 "
+        + "main0,j0,j1,10"
+    )
+    write_gauges(
+      "main0,main0,5 pipe0,pipe0,5 main1,main1,5 pipe1,pipe1,5 main2,main2,5 pipe2,pipe2,5"
+    )
+    write_offline("pipe1")
+    expect run_command("{with_offline} balance") == CommandResult {
+      stdout: """
+        query,gauge,reach,offset,distance,share
+        main0,pipe0,pipe0,5,10,all
+        main1,main0,main0,5,10,all
+        main2,main1,main1,5,10,all
+        main2,pipe2,pipe2,5,10,all
+
+        """,
+    }
+  })
+}
