@@ -1,17 +1,7 @@
 # Notes
 
 ## Open questions about the spec
-- **On a braid, standing in for an offline gauge can break rule 11 or 12. Is it right that they win?**
-  They do for now, and an answer that breaks neither is exactly as the ticket words it. Take a weir
-  above a braid, a mill in one channel, and a point below:
-  - The mill is offline, and the other channel has a working gauge. The ticket lists the weir and
-    keeps that gauge's row, which counts its water twice. So that row goes, and the weir is listed alone.
-  - The weir is offline with none above it, and the other channel has no gauge. The ticket lists nothing,
-    which drops the working mill without cause. So the mill is listed. It is too if the weir is a
-    stand-in that's beyond the limit.
-- Are an offline gauge's stand-ins those of its balance with *no* limit? That's how it's read, so a query
-  may pay for a whole balance for each gauge that it replaces. README.md has a shape where that's
-  quadratic. Treating offline gauges as not there would avoid it, but would change a few answers on braids.
+None.
 
 ## Rules that must always hold
 1. An `upstream` query misses no gauge whose water reaches the point, within the distance if one is given.
@@ -39,6 +29,8 @@
     stand-ins.
 16. No file or limit that's given is silently dropped for another.
 17. The recipe for gains never makes a number from a reading that's missing, blank or offline.
+18. Neither the order of the rows nor an offline gauge on another river makes `balance` crawl,
+    outside the slow shapes that README.md lists.
 
 ## Other rules
 - Reaches, junctions and gauges each have their own names, which are compared exactly, including
@@ -50,7 +42,8 @@
 - An address at a junction belongs to its own reach.
 - Names are printed as given, even if a spreadsheet would take one for a formula.
 - An `upstream` query with no limit may pay for every reach above it, and a query for inflow gauges
-  may even with a limit. Neither pays for the rest of the network.
+  may even with a limit. Neither costs more than a few times that, however large the rest of the
+  network.
 - A query for inflow gauges doesn't crawl however many rounds of setting aside it takes, and `balance`
   takes seconds on a chain of 100,000 braids with a working gauge on every reach. It needn't if braid
   after braid has a gauge beyond the limit.
@@ -60,6 +53,7 @@
   list another at distance 0.
 - `balance` takes the gauges in order of name, by bytes. Each of several at one address gets the same
   rows, and one with nothing above it gets none.
+- Where the stand-ins would break rule 11 or 12, those rules win.
 - An offline stand-in is replaced even if it's beyond the limit, since its own stand-ins may have a
   shorter way to the point. A gauge that stands in for several is listed once.
 - The library is imported from its source, and isn't a package.

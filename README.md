@@ -180,7 +180,13 @@ fn main() {
 `balance(name, within)` returns those of a gauge, and fails with `UnknownGauge` if there's no such
 gauge. The limit is optional in both, and `gauge_names()` lists the gauges in order of name.
 
-After `mark_offline(name)`, both answer as the command does with `--offline`. It fails with
+**For many queries, call `balances` or `inflows`,** as the command does. `balances(within, (name, found)
+=> …)` gives the balance of each working gauge in order of name, and `inflows(queries, (n, found) => …)`
+answers a list of points, each with its limit. Their queries share work. A loop over `balance` or
+`inflow` gives the same answers, but can be quadratic where long channels run side by side, depending
+on the order that the reaches were added in.
+
+After `mark_offline(name)`, all four answer as the command does with `--offline`. It fails with
 `UnknownGauge` too. A mark can't be taken back, so mark a copy of the index if you'll need it without.
 
 `locate(name)` returns a gauge's address, and `check_address(address)` fails if one is off the
@@ -201,19 +207,35 @@ loading 3 million reaches and a million gauges, and listing them all, took 1.4 G
 seconds, or 18 with the rows shuffled.
 
 A query for inflow gauges works up from the point too, and usually stops just past the gauges that it
-lists. At worst it pays once for each reach above the point, even with a limit. With a gauge on every
-reach, `balance` took 1.4 seconds for a chain of 100,000 braids, and 13 seconds and 1.9 GB for a
-million. It's slower where water can go round gauge after gauge, since each query then goes to the
-top of that run, or to the limit:
-- With one channel ungauged in each of 10,000 braids, it took 15 seconds.
-- A gauge beyond the limit counts as missing. So 100,000 braids, each of a channel of length 1 and
-  one of 1,000 that's gauged at its top, took 15 seconds with `--within 200`, and 1 with no limit.
+lists. At worst it pays a few times for each reach above the point, even with a limit. With a gauge on
+every reach, `balance` took 1.4 seconds for a chain of 100,000 braids, and 14 seconds and 2.1 GB for a
+million. A query only looks for stand-ins if it meets an offline gauge, so one on another river costs
+it nothing.
 
-With one gauge in 20 offline, `balance` on the million braids took a third more time and a fifth more
-memory. One query may also pay for the balance of each offline gauge that it replaces, if water can go
-round a listed gauge that hides another. That's quadratic if many of those balances cover one long
-river. Take a canal with a gauged brook at its foot, and 50,000 gauged sluices to a drain. With one
-sluice in 20 offline, a query on the drain took 12 seconds.
+### Where `balance` is slow
+
+These are the known slow shapes. Unless it says otherwise, twice the size takes four times as long.
+- **Water goes round gauge after gauge,** so each query goes to the top of that run, or to the limit.
+  With one channel ungauged in each of 10,000 braids, it took 16 seconds. A basin of 50,000 junctions,
+  in which 3 in 10 fork and 3 reaches in 10 are gauged, took 50 seconds, or 1 with `--within 100`.
+- **Braid after braid has a gauge beyond the limit,** which counts as missing. With 100,000 braids, each
+  of a channel of length 1 and one of 1,000 that's gauged at its top, `--within 200` took 16 seconds.
+- **Thousands of gauges are below one ungauged canal or lake,** and each query pays for all of it. A
+  canal with 10,000 gauged offtakes took 13 seconds, and one with 30,000 took 3 minutes. A lake with
+  many inlets and many outlets is as slow. So is a channel whose gauges are all offline.
+  - A lake with a gauge above it, and 30,000 pipes to one river, took 24 seconds with every 20th pipe
+    offline.
+  - Here the order of the rows can matter. With 10,000 pipes from a lake to separate outlets, each also
+    fed from one river by a reach that's gauged beyond the limit, it took from 0.1 to 9 seconds.
+- **Stand-ins are needed on a heavily braided network.** They come from a balance with no limit, so a
+  limit doesn't make them quick. With 1 gauge in 20 offline, `--within 100` took 54 seconds on that
+  forking basin with 200,000 junctions, where it takes 3 with none.
+  - One query can pay for the balance of each gauge that it replaces. Take a canal with 50,000 gauged
+    sluices to a drain, which starts as a braid below an offline gauge. With 1 sluice in 20 offline, a
+    query on the drain took 23 seconds. With thousands of gauges on the drain, `balance` can be cubic.
+- **Long channels run side by side for hundreds of thousands of reaches,** joined by ungauged cuts, and
+  one is much further from its mouth. Then a bad order of the rows can cost a pass over the network
+  for every 64 gauges. Shuffled, 200,000 such reaches took 4 seconds. A million took 96, or 7 in order.
 
 ## What's proved
 
@@ -233,7 +255,8 @@ These hold for the library's calls, as long as memory doesn't run out:
     point.
 
   Gauges further up could meet these rules too. That the list is the one given by the four steps and
-  the stand-ins is only tested.
+  the stand-ins is only tested. `inflows` and `balances` get each answer from the same proved function.
+  That they put the right queries to it, and pass each answer on, is only tested.
 - An offline gauge's balance is empty.
 - `upstream` and `inflow` are refused exactly when the point is off the network, and `balance` exactly
   when there's no such gauge.
@@ -253,11 +276,11 @@ These hold for the library's calls, as long as memory doesn't run out:
 - If no dead end is unlisted, every reach flows to a listed mouth or on into another reach. With no
   circles, water can then only end at a listed mouth. A list of exactly the dead ends passes both
   checks.
-- Every addition, lookup and query ends, and none panics, apart from the run-time checks below.
+- Every addition, lookup and single query ends, and none panics, apart from the run-time checks below.
   No distance along the water is more than the total length, so a query's sums can't overflow.
 - However many routes the braids make, `upstream` goes up from a junction no more times in all than
   the network has junctions. That counts steps of the search, and not time. No such bound is proved
-  for `inflow` or `balance`, and REVIEWS.md has networks on which `balance` takes minutes.
+  for `inflow` or `balance`, whose slow shapes are listed above.
 
 These hold for the command's rounding, once a number is split into its sign, digits and exponent:
 - It gives the nearest millionth, with halves going away from zero, and refuses a number only if
@@ -283,6 +306,9 @@ src/rounding.stet: the rest of the command isn't proved.
   test/export.sh loads 200,000 reaches with long decimals, and checks their 100,000 mouths.
   test/inflow.sh runs `balance` on 100,000 braids, creeks and outlets of a lake, and a query that
   takes 100,000 rounds of setting aside. It runs five networks of that size with gauges offline.
+  test/balances.sh runs `balance` on seven networks with ditches, side channels, forks or a lake.
+  test/sections.sh runs it on eight random rivers, and test/outages.sh on four with gauges offline.
+  All three try the rows as listed, reversed and shuffled, and most networks with and without a limit.
 - That the inflow gauges are just those that the four steps give. A list of gauges further up could
   meet the proved rules too. `inflow` and `balance` are compared with a model that follows the steps
   round by round, on random networks of about 20 reaches.

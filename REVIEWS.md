@@ -46,7 +46,7 @@ about 60 odd files and arguments, including pipes, a link and a full disk, and c
 a program of my own. I timed `balance` on 14 shapes in five row orders, with and without a limit and
 offline gauges. I saw no wrong answer and no panic. The times are of single runs, most of them three at once.
 
-### Bugs
+### Bugs, both fixed since
 The first two networks below have, for each i from 0 to n - 1, these four reaches of length 10, in
 this order. Each gauge is at offset 5.
 
@@ -107,7 +107,7 @@ The code hasn't changed since that review, so its two bugs stand. I saw no wrong
 The times are of single runs, up to four at once. Unless it says otherwise, each reach below has
 length 10, each gauge is at offset 5, and i goes from 0 to n - 1.
 
-### Bugs
+### Bugs, of which the first is fixed since, and the second is a limit in README.md
 1. **One offline gauge on a separate river takes `balance` from 0.2 s to over four minutes.** Take a
    river whose creeks split, with one arm ungauged, and list these three reaches for each i:
 
