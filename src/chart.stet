@@ -9,10 +9,9 @@
 // The passes are quadratic in all, though by a small factor. So the first also finds each
 // junction's height, which doesn't depend on the ranks either, and on most rivers leaves no need
 // for the rest.
-import ./drainage { leads }
-import ./flow { Link, is_route }
+import ./drainage { Route, is_route, leads }
+import ./flow { Link }
 import ./network { Network }
-import ./search { Route }
 
 // A pass goes over about this many links in the time that a survey takes for one turn.
 const links_per_turn = 64

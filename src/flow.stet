@@ -12,15 +12,6 @@ pub data Link { name: Name, from: Size, to: Size, length: Length }
 // `inflows` has the numbers of the links that end here, and `outflows` of those that start here.
 pub data Junction { name: Name, rank: Int, inflows: List<Size> = [], outflows: List<Size> = [] }
 
-// Whether water can get from one junction to another by following these links in order.
-pub spec fn is_route(links: [Link], route: [Link], from: Int, to: Int) -> Bool {
-  if route.is_empty() { return from == to }
-  route[0].from == from
-    and route[route.size - 1].to == to
-    and (every link in route { links.has(link) })
-    and every i in 1..route.size { route[i - 1].to == route[i].from }
-}
-
 // Whether each junction lists exactly the links that start and end there.
 pub spec fn is_wired(junctions: [Junction], links: [Link]) -> Bool {
   (every n, link in links {
@@ -45,13 +36,6 @@ pub spec fn is_ranked(junctions: [Junction], links: [Link]) -> Bool {
       and link.to < junctions.size
       and junctions[link.from].rank < junctions[link.to].rank
   }
-}
-
-pub proof fn ranks_rise(junctions: [Junction], links: [Link], route: [Link], from: Int, to: Int) {
-  require is_ranked(junctions, links), is_route(links, route, from, to), not route.is_empty()
-  claim junctions[from].rank < junctions[to].rank
-
-  if route.size > 1 { ranks_rise(junctions, links, route[1..], route[0].to, to) }
 }
 
 pub spec fn only_ranks_differ(before: [Junction], after: [Junction]) -> Bool {

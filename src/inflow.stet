@@ -11,13 +11,12 @@
 part proofs/inflow
 
 import ./chart { Chart }
-import ./drainage { leads }
-import ./flow { Link, is_route }
+import ./drainage { Route, is_route, leads }
+import ./flow { Link }
 import ./network { Network }
 import ./placements { Placements, Spot, first_from }
-import ./search { Route, is_beyond, is_within }
 import ./survey { Place, Scope, Survey, goes_further, misses_no_way }
-import ./terms { Distance, Share, Span }
+import ./terms { Distance, Share, Span, is_beyond, is_within }
 
 // The lowest gauge on a link.
 pub data Exposed { link: Size, spot: Spot, distance: Distance, share: Share }

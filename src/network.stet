@@ -1,5 +1,6 @@
 // A network of named reaches, in which water never flows in a circle.
-import ./flow { Junction, Link, is_ranked, is_route, is_wired, rank_above }
+import ./drainage { is_route }
+import ./flow { Junction, Link, is_ranked, is_wired, rank_above }
 import ./ranking
 import ./terms { Address, BadAddress, BadMouth, DeadEnd, Distance, Name, Reach, ReachRefusal }
 
@@ -8,7 +9,7 @@ pub type Network {
   pub readonly junctions: List<Junction> = [],
   pub readonly link_numbers: Map<Name, Size> = Map(),
   junction_numbers: Map<Name, Size> = Map(),
-  // No route is longer than this (search.flows_within_total), so a query's sums can't overflow.
+  // No route is longer than this (drainage.flows_within_total), so a query's sums can't overflow.
   total_length: Distance = 0,
 }
   claim is_wired(@junctions, @links), is_ranked(@junctions, @links)
@@ -26,7 +27,7 @@ pub proof fn has_no_circle(network: Network, route: [Link], at: Size) {
   claim if is_route(network.links, route, at, at) { route.is_empty() }
 
   if is_route(network.links, route, at, at) and not route.is_empty() {
-    flow.ranks_rise(network.junctions, network.links, route, at, at)
+    drainage.ranks_rise(network.junctions, network.links, route, at, at)
   }
 }
 
@@ -111,7 +112,7 @@ pub fn Network.add(edit self, reach: Reach) {
 
       prove every route: List<Link> { not is_route(@links, route, to, from) } by {
         if is_route(@links, route, to, from) {
-          flow.ranks_rise(@junctions, @links, route, to, from)
+          drainage.ranks_rise(@junctions, @links, route, to, from)
         }
       }
 

@@ -3,7 +3,8 @@
 // One walk goes downstream from the reach's lower end, and another upstream from its upper end.
 // They take turns, and stop as soon as they've passed each other with room to spare, as in Alpern
 // and others' two-way search. With one walk alone, each new reach could move the whole river.
-import ./flow { Junction, Link, is_ranked, is_route, is_wired, only_ranks_differ }
+import ./drainage { is_route }
+import ./flow { Junction, Link, is_ranked, is_wired, only_ranks_differ }
 import ./walk { Walk }
 
 // The links that already carry water from a new reach's downstream end back to its upstream end.

@@ -3,15 +3,14 @@ part proofs/river
 
 import sorted { SortedMap }
 import ./chart { Chart }
-import ./drainage { can_miss }
-import ./flow { is_route }
+import ./drainage { Route, Sum, can_miss, flows, is_route }
 import ./inflow { Exposed }
 import ./network { Network }
 import ./placements { Placements, Spot, first_above, first_from, place, unplace }
-import ./search { Route, Stretch, Sum, flows, is_beyond, is_within }
+import ./search { Stretch }
 import ./stand_ins
 import ./survey { Scope }
-import ./terms
+import ./terms { is_beyond, is_within }
 
 pub type Name = terms.Name
 pub type Span = terms.Span
@@ -306,7 +305,12 @@ pub fn Index.upstream(self, point: Address, within: Distance? = none) -> List<Fo
         stretch.distance_to(gauge.address).units <= Int.max_value()
       }
     } by {
-      search.flows_within_total(@network, gauge.address, point, stretch.distance_to(gauge.address))
+      drainage.flows_within_total(
+        @network,
+        gauge.address,
+        point,
+        stretch.distance_to(gauge.address),
+      )
     }
 
     found.append(@gauges_on(stretch, within))
@@ -329,7 +333,7 @@ pub proof fn lists_nothing_below(
       and not flows(index.network, point, item.gauge.address, distance)
   }
 
-  search.flows_one_way(index.network, item.gauge.address, point, item.distance, distance)
+  drainage.flows_one_way(index.network, item.gauge.address, point, item.distance, distance)
 }
 
 fn Index.gauges_on(self, stretch: Stretch, within: Distance?) -> List<Found> {

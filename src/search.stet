@@ -2,69 +2,14 @@
 // once, however many braids lead to it, and looks at nothing past the limit.
 part proofs/search
 
-import ./flow { Junction, Link, is_ranked, is_route }
+import ./drainage { Route, flows, has_route, is_route, leaves_room, route_length }
+import ./flow { Link }
 import ./network { Network }
-import ./terms { Address, Distance, Span }
+import ./terms { Address, Distance, Span, is_beyond, is_within }
 
 data Pending { junction: Size, distance: Distance }
 
 fn is_nearer(a: Pending, b: Pending) -> Bool { a.distance < b.distance }
-
-pub fn is_within(distance: Distance, within: Distance?) -> Bool {
-  if within is some(limit) { distance <= limit } else { true }
-}
-
-pub spec fn is_beyond(distance: Span, within: Distance?) -> Bool {
-  within is some(limit) and distance > limit
-}
-
-pub spec fn route_length(route: [Link]) -> Span { route.sum(link => link.length) }
-
-// Unlike a List, this can be of any size, so a claim about every Route leaves none out.
-pub spec data Route { links: List<Link> }
-
-// Whether some route from one junction to another has just this length.
-pub spec fn has_route(links: [Link], from: Int, to: Int, length: Span) -> Bool {
-  opaque
-  any route: Route {
-    is_route(links, route.links, from, to) and route_length(route.links) == length
-  }
-}
-
-// Whether water can travel just this far from one address to another, either down one reach, or
-// off the end of its own, along a route and down the other's.
-pub spec fn flows(network: Network, from: Address, to: Address, distance: Span) -> Bool {
-  source = network.link_numbers.get(from.reach) else return false
-  target = network.link_numbers.get(to.reach) else return false
-  between = distance - from.offset - (network.links[target].length - to.offset)
-  (from.reach == to.reach and from.offset >= to.offset and distance == from.offset - to.offset)
-    or has_route(network.links, network.links[source].to, network.links[target].from, between)
-}
-
-// Water never travels further than all the reaches put together, so each distance fits a Distance.
-pub proof fn flows_within_total(network: Network, from: Address, to: Address, distance: Span) {
-  claim if network.has_address(from)
-      and network.has_address(to)
-      and flows(network, from, to, distance) {
-    0 <= distance <= network.links.sum(link => link.length) and distance.units <= Int.max_value()
-  }
-
-  if network.link_numbers.get(from.reach) is some(m)
-      and network.link_numbers.get(to.reach) is some(n) {
-    source = network.links[m]
-    target = network.links[n]
-
-    // The two reaches, and the route between them, are separate parts of the total.
-    link_is_counted(network.junctions, network.links, source)
-    link_is_counted(network.junctions, network.links, target)
-    route_is_counted(
-      network,
-      source.to,
-      target.from,
-      distance - from.offset - (target.length - to.offset),
-    )
-  }
-}
 
 // The part of a link from the offset `low` up, where `low` is `base` from the query's point.
 pub data Stretch { link: Size, low: Distance, base: Distance }
@@ -116,10 +61,10 @@ pub fn stretches(network: Network, point: Address, within: Distance?) -> List<St
 
   start = network.link_at(point)
   link = network.links[start]
-  proof routes_fit(network, link)
+  proof drainage.routes_fit(network, link)
   best = distances(network, link.from, link.length - point.offset, within)
   proof pigeonhole_in_range(best.keys(), at => at, 0, network.junctions.size)
-  proof has_no_way_back(network, link)
+  proof drainage.has_no_way_back(network, link)
   inflows = inflows_of(network, best)
   [Stretch { link: start, low: point.offset, base: 0 }] + inflows
 }
@@ -196,7 +141,7 @@ fn distances(
 
   best[start] = base
   pending.push(Pending { junction: start, distance: base }, is_nearer)
-  proof has_this_route(network.links, Route { links: [] }, start, start)
+  proof drainage.has_this_route(network.links, Route { links: [] }, start, start)
   spec var expanded = List<Size>()
   while pending.pop(is_nearer) is some(next) {
     invariant are_real(network, best, start, base, within)
@@ -283,20 +228,6 @@ fn expand(
     pending.push(Pending { junction: link.from, distance }, is_nearer)
   }
 }
-
-// Whether `base` and the length of any route to `start` add up to a Distance.
-pub spec fn leaves_room(links: [Link], start: Size, base: Span) -> Bool {
-  every at: Size {
-    every length: Sum {
-      if has_route(links, at, start, length.value) {
-        (base + length.value).units <= Int.max_value()
-      }
-    }
-  }
-}
-
-// Unlike a Span, this can be of any size.
-pub spec data Sum { value: Span }
 
 // Whether each distance is within the limit, and comes from a route to `start`.
 spec fn are_real(

@@ -7,8 +7,8 @@ import ./chart { Chart }
 import ./inflow { Exposed, fit }
 import ./network { Network }
 import ./placements { Placements, first_from }
-import ./search { is_within }
 import ./survey { Scope, Survey, goes_further }
+import ./terms { is_within }
 
 // Returns the junction at the foot of each row's link, once the rows are all working gauges within
 // the limit. `rows` were chosen from `all` the gauges.

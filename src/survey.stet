@@ -15,11 +15,10 @@
 part proofs/survey
 
 import ./chart { Chart }
-import ./drainage { can_miss, leads }
-import ./flow { Link, is_route }
+import ./drainage { Route, can_miss, has_route, is_route, leads, route_length }
+import ./flow { Link }
 import ./network { Network }
-import ./search { Route, has_route, is_beyond, is_within, route_length }
-import ./terms { Distance, Share, Span }
+import ./terms { Distance, Share, Span, is_beyond, is_within }
 
 // `ways` has the links from a junction that lead to the survey's first one.
 pub data Place { distance: Distance, ways: List<Size>, share: Share }
@@ -85,7 +84,7 @@ pub fn Survey.new(network: Network, scope: Scope) -> Survey {
 
   var survey = Survey { scope }
   top = network.links[scope.outlet].from
-  proof search.has_this_route(network.links, Route { links: [] }, top, top)
+  proof drainage.has_this_route(network.links, Route { links: [] }, top, top)
   survey.arrive(network, top, scope.base)
   survey
 }
@@ -419,6 +418,6 @@ pub proof fn goes_further(network: Network, scope: Scope, link: Link, distance: 
   claim (distance + link.length).units <= Int.max_value()
 
   outlet = network.links[scope.outlet]
-  search.has_longer_route(network.links, link, outlet.from, distance - scope.base)
-  search.routes_fit(network, outlet)
+  drainage.has_longer_route(network.links, link, outlet.from, distance - scope.base)
+  drainage.routes_fit(network, outlet)
 }

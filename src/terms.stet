@@ -1,4 +1,4 @@
-// The values that the library takes and returns.
+// The values that the library takes and returns, and the test of a distance against a limit.
 
 // A blank name is ruled out because it would join every reach whose junction was left blank.
 pub type Name = Text where not it.is_empty(), "can't be blank"
@@ -16,6 +16,15 @@ pub data Reach { name: Name, from: Name, to: Name, length: Length }
 pub data Address { reach: Name, offset: Distance }
 
 pub data Gauge { name: Name, address: Address }
+
+pub fn is_within(distance: Distance, within: Distance?) -> Bool {
+  if within is some(limit) { distance <= limit } else { true }
+}
+
+// The opposite, for claims. It's written apart, so that a slip in one can't change both.
+pub spec fn is_beyond(distance: Span, within: Distance?) -> Bool {
+  within is some(limit) and distance > limit
+}
 
 // A gauge that a query found, and its shortest distance along the water to the query's point.
 pub data Found { gauge: Gauge, distance: Distance }

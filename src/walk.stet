@@ -1,5 +1,6 @@
 // A walk from one junction, downstream or upstream, that passes junctions in order of rank.
-import ./flow { Junction, Link, is_ranked, is_route, is_wired, only_ranks_differ, rank_above }
+import ./drainage { is_route }
+import ./flow { Junction, Link, is_ranked, is_wired, only_ranks_differ, rank_above }
 
 pub type Way = down | up
 

@@ -69,7 +69,7 @@ proof fn flows_directly_or_from_above(
   }
 
   if network.link_numbers.get(to.reach) is some(n) {
-    search.has_no_way_back(network, network.links[n])
+    drainage.has_no_way_back(network, network.links[n])
   }
 }
 
@@ -120,7 +120,7 @@ proof fn chosen_is_kept(index: Index, query: Query, scope: Scope, exposed: Expos
   prove index.is_lowest(exposed.link, 0, exposed.spot)
 
   // It's on another link than the point, so its water has to come by a route.
-  search.has_no_way_back(index.network, index.network.links[scope.outlet])
+  drainage.has_no_way_back(index.network, index.network.links[scope.outlet])
 }
 
 // Water flows between the addresses on two links exactly if one link feeds the other.
@@ -139,8 +139,8 @@ proof fn drains_if_it_feeds(index: Index, from: Address, to: Address, upper: Siz
       index.drains_to(from, to)
     }
   } by {
-    search.has_this_route(links, route, links[upper].to, links[lower].from)
-    distance = Sum { value: search.route_length(route.links) + ends }
+    drainage.has_this_route(links, route, links[upper].to, links[lower].from)
+    distance = Sum { value: drainage.route_length(route.links) + ends }
     prove flows(index.network, from, to, distance.value)
   }
 
