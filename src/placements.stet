@@ -1,11 +1,39 @@
 // Where the gauges are along one reach.
 import sorted { SortedMap }
-import ./terms { Distance, Gauge }
+import ./network { Network }
+import ./terms { Distance, Gauge, Name }
 
 // The numbers of one reach's gauges, from its downstream end up, and by name at each offset.
 pub type Placements = SortedMap<(Distance, Text), Size>
 
 pub data Spot { offset: Distance, gauge: Size }
+
+// Whether each gauge that isn't left out is placed at its address, and nothing else is placed.
+// `placements` goes by link number.
+pub spec fn are_placed(
+  placements: [Placements],
+  network: Network,
+  gauges: [Gauge],
+  left_out: Set<Name>,
+) -> Bool {
+  placements.size == network.links.size
+    and (every placed in placements { placed.is_valid() and placed.size <= gauges.size })
+    and (every n, gauge in gauges {
+      left_out.has(gauge.name)
+        or (network.link_numbers.get(gauge.address.reach) is some(link)
+          and gauge.address.offset <= network.links[link].length
+          and placements[link].get((gauge.address.offset, gauge.name)) == n)
+    })
+    and every link, placed in placements {
+      every entry in placed.entries() {
+        entry.value < gauges.size
+          and gauges[entry.value].address.reach == network.links[link].name
+          and gauges[entry.value].address.offset == entry.key.0
+          and gauges[entry.value].name == entry.key.1
+          and not left_out.has(gauges[entry.value].name)
+      }
+    }
+}
 
 pub fn place(edit placed: Placements, gauge: Gauge, number: Size) {
   require placed.size < 1 << 48  // A SortedMap panics at this size.

@@ -6,7 +6,7 @@ import ./chart { Chart }
 import ./drainage { Route, Sum, can_miss, flows, is_route }
 import ./inflow { Exposed }
 import ./network { Network }
-import ./placements { Placements, Spot, first_above, first_from, place, unplace }
+import ./placements { Placements, Spot, are_placed, first_above, first_from, place, unplace }
 import ./search { Stretch }
 import ./stand_ins
 import ./survey { Scope }
@@ -40,44 +40,13 @@ pub type Index {
   without_offline: List<Placements>? = none,
 }
   // Names and numbers match one to one.
+  claim @gauge_numbers.size == @gauges.size
   claim every name, n in @gauge_numbers { n < @gauges.size and @gauges[n].name == name }
   claim every n, gauge in @gauges { @gauge_numbers.get(gauge.name) == n }
-  // Each gauge is placed at its address, and nothing else is placed.
-  claim @placements.size == @network.links.size
-  claim every placed in @placements { placed.is_valid() and placed.size <= @gauge_numbers.size }
-  claim every n, gauge in @gauges {
-    @network.link_numbers.get(gauge.address.reach) is some(link)
-      and gauge.address.offset <= @network.links[link].length
-      and @placements[link].get((gauge.address.offset, gauge.name)) == n
-  }
-  claim every link, placed in @placements {
-    every entry in placed.entries() {
-      entry.value < @gauges.size
-        and @gauges[entry.value].address.reach == @network.links[link].name
-        and @gauges[entry.value].address.offset == entry.key.0
-        and @gauges[entry.value].name == entry.key.1
-    }
-  }
-  // Only gauges are offline, and just the others are placed a second time.
+  // Every gauge is placed. Only gauges are offline, and just the others are placed a second time.
+  claim are_placed(@placements, @network, @gauges, Set<Name>())
   claim every name in @offline { @gauge_numbers.has(name) and @without_offline is not none }
-  claim if @without_offline is some(working) {
-    working.size == @network.links.size
-      and (every placed in working { placed.is_valid() and placed.size <= @gauge_numbers.size })
-      and (every n, gauge in @gauges {
-        @offline.has(gauge.name)
-          or (@network.link_numbers.get(gauge.address.reach) is some(link)
-            and working[link].get((gauge.address.offset, gauge.name)) == n)
-      })
-      and every link, placed in working {
-        every entry in placed.entries() {
-          entry.value < @gauges.size
-            and @gauges[entry.value].address.reach == @network.links[link].name
-            and @gauges[entry.value].address.offset == entry.key.0
-            and @gauges[entry.value].name == entry.key.1
-            and not @offline.has(@gauges[entry.value].name)
-        }
-      }
-  }
+  claim if @without_offline is some(working) { are_placed(working, @network, @gauges, @offline) }
 
 pub fn Index.new() -> Index {
   claim result.network.links.is_empty() and result.gauges.is_empty() and result.offline.is_empty()
@@ -152,7 +121,12 @@ pub fn Index.mark_offline(edit self, name: Str) {
   number = @gauge_numbers.get(name) else fail UnknownGauge { name }
   gauge = @gauges[number]
   var working = @without_offline.take() else @placements
+  prove are_placed(working, @network, @gauges, @offline)
   unplace(edit working[@network.link_numbers[gauge.address.reach]], gauge)
+  prove every placed in working {
+    every entry in placed.entries() { entry.value != number }
+  }
+
   @without_offline = working
   _ = @offline.add(gauge.name)
 }
