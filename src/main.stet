@@ -109,23 +109,26 @@ fn print_answer(index: Index, question: Question, point: Address, within: Distan
 }
 
 fn print_batch(index: Index, question: Question, file: cli.File) {
-  queries = read_table(file, text => tables.read_queries(index, text))
+  rows = read_table(file, text => tables.read_queries(index, text))
   var writer = csv.Writer.for_programs(',', line_ending: :lf)
   io.with_stdout(add => {
     writer.write_row(["query"] + question.columns())
     add(writer.take_text())
     match question {
-      :upstream => for query in queries {
-        found = index.upstream(query.point, query.within) catch _ { panic("its point was checked") }
+      :upstream => for row in rows {
+        found = index.upstream(row.query.point, row.query.within) catch _ {
+          panic("its point was checked")
+        }
+
         for item in found {
-          writer.write_row([Text(query.name)] + tables.found_cells(item))
+          writer.write_row([Text(row.label)] + tables.found_cells(item))
         }
 
         add(writer.take_text())
       }
-      :inflow => index.inflows(queries.map(query => (query.point, query.within)), (n, found) => {
+      :inflow => index.inflows(rows.map(row => (row.query.point, row.query.within)), (n, found) => {
         for item in found {
-          writer.write_row([Text(queries[n].name)] + tables.inflow_cells(item))
+          writer.write_row([Text(rows[n].label)] + tables.inflow_cells(item))
         }
 
         add(writer.take_text())

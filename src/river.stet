@@ -10,7 +10,7 @@ import ./placements { Placements, Spot, are_placed, first_above, first_from, pla
 import ./search { Stretch }
 import ./stand_ins
 import ./survey { Scope }
-import ./terms { is_beyond, is_within }
+import ./terms { Query, is_beyond, is_within }
 
 pub type Name = terms.Name
 pub type Span = terms.Span
@@ -392,11 +392,11 @@ pub fn Index.inflow(self, point: Address, within: Distance? = none) -> List<Infl
   claim if fails fault { @network.is_fault_of(point, fault) }
   claim if succeeds { not result.any(item => @offline.has(item.gauge.name)) }
   claim if succeeds {
-    @answers(result, Query { point, within, skips_point: false }) and is_in_order(result)
+    @answers(result, Query { point, within }) and is_in_order(result)
   }
 
   var chart = Chart.new(proof_only(@network))
-  @answer(Query { point, within, skips_point: false }, @network.link_at(point), edit chart)
+  @answer(Query { point, within }, @network.link_at(point), edit chart)
 }
 
 // Passes `each` the position of each query, which is a point and its limit, and what `inflow`
@@ -408,7 +408,7 @@ pub fn Index.inflows<E>(
   each: fn(Int, List<Inflow>) fails E,
 ) {
   for (point, _) in queries { @check_address(point) }
-  @answer_each(queries.map(((point, within)) => Query { point, within, skips_point: false }), each)
+  @answer_each(queries.map(((point, within)) => Query { point, within }), each)
 }
 
 // Returns the gauges whose flows are subtracted from this one's, to get what the river gains above
@@ -450,9 +450,6 @@ pub fn Index.balances<E>(self, within: Distance?, each: fn(Name, List<Inflow>) f
 
   @answer_each(queries, (n, found) => each(names[n], found))
 }
-
-// A query for inflow gauges. With `skips_point`, those at the point are treated as not there.
-data Query { point: Address, within: Distance?, skips_point: Bool }
 
 fn Index.answer_each<E>(self, queries: [Query], each: fn(Int, List<Inflow>) fails E) {
   proved require every query in queries { @network.has_address(query.point) }
@@ -515,7 +512,7 @@ fn Index.choose(self, query: Query, scope: Scope, edit chart: Chart) -> List<Exp
 
   proof placements_fit(self)
   var rows: List<Exposed>? = none
-  if query.first_of(@placements[scope.outlet]) is none {
+  if first_for(query, @placements[scope.outlet]) is none {
     found = inflow.choose(@network, @placements, edit chart, scope)
     if @without_offline is none
         or found.all(row => first_from(@working()[row.link], 0) == row.spot) {
@@ -543,13 +540,15 @@ fn Index.nearest(self, query: Query, link: Size) -> Spot? {
   proved require @is_on(query, link)
   claim terminates
   claim never panics
-  claim @is_lowest(link, query.lowest_offset(), result)
+  claim @is_lowest(link, lowest_offset(query), result)
 
-  query.first_of(@working()[link])
+  first_for(query, @working()[link])
 }
 
-fn Query.first_of(self, placed: Placements) -> Spot? {
-  if @skips_point { first_above(placed, @point.offset) } else { first_from(placed, @point.offset) }
+// Returns the first of these gauges that a query meets, going up the point's own link.
+fn first_for(query: Query, placed: Placements) -> Spot? {
+  offset = query.point.offset
+  if query.skips_point { first_above(placed, offset) } else { first_from(placed, offset) }
 }
 
 // The rules for a list of inflow gauges.

@@ -1,8 +1,8 @@
 // The command's CSV tables. On reading, columns are found by name, and any others are ignored.
 import csv
 import ./numbers { GivenDistance, GivenLength }
-import ./river { Address, Distance, Found, Gauge, Index, Inflow, Name, Reach }
-import ./terms { shown }
+import ./river { Address, Found, Gauge, Index, Inflow, Name, Reach }
+import ./terms { Query, shown }
 
 data ReachRow is csv.Csv { reach: Name, from: Name, to: Name, length: GivenLength }
 data GaugeRow is csv.Csv { gauge: Name, reach: Name, offset: GivenDistance }
@@ -10,7 +10,7 @@ data MouthRow is csv.Csv { junction: Name }
 data OfflineRow is csv.Csv { gauge: Name }
 data QueryRow is csv.Csv { query: Name, reach: Name, offset: GivenDistance, within: GivenDistance? }
 
-pub data Query { name: Name, point: Address, within: Distance? }
+pub data BatchRow { label: Name, query: Query }
 pub data BadTable { line: Int, message: Text }
 
 pub BadTable is Shown {
@@ -49,15 +49,15 @@ pub fn read_mouths(index: Index, text: Str) -> Set<Name> {
 }
 
 // Checks each query's point, so that a bad one is reported before any answer is printed.
-pub fn read_queries(index: Index, text: Str) -> List<Query> {
-  var queries = List<Query>()
+pub fn read_queries(index: Index, text: Str) -> List<BatchRow> {
+  var rows = List<BatchRow>()
   each_row<QueryRow>(text, row => {
     point = Address { reach: row.reach, offset: row.offset.value }
     index.check_address(point)
-    queries.push(Query { name: row.query, point, within: row.within?.value })
+    rows.push(BatchRow { label: row.query, query: Query { point, within: row.within?.value } })
   })
 
-  queries
+  rows
 }
 
 pub const found_columns: List<Text> = ["gauge", "reach", "offset", "distance"]

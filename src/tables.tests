@@ -179,7 +179,7 @@ test "each column takes a distance however it's written, or says what's wrong wi
   for text in spellings(digits, power) {
     queries = "query,reach,offset,within\nq,r,0,{text}\nq,r,{text},\n"
     if units is some(nearest) {
-      distance = Distance(river.Span.units(nearest))
+      distance = river.Distance(river.Span.units(nearest))
       if distance == 0 {
         expect complaint("r,a,b,{text}\n") == "line 2: length {too_small}"
         expect complaint("r,a,b,1\n", "g,r,{text}\n") == "no complaint"
@@ -189,7 +189,7 @@ test "each column takes a distance however it's written, or says what's wrong wi
         expect short.check_address(Address { reach: "r", offset: distance + 0.000001 }) fails _
       }
 
-      expect read_queries(index, queries).map(query => (query.point.offset, query.within))
+      expect read_queries(index, queries).map(row => (row.query.point.offset, row.query.within))
         == [(0, distance), (distance, none)]
     } else {
       expect complaint("r,a,b,{text}\n") == "line 2: length {bad_number}"

@@ -1,4 +1,4 @@
-// The values that the library takes and returns, and the test of a distance against a limit.
+// The values that the library takes and returns, and the queries that it makes of them.
 
 // A blank name is ruled out because it would join every reach whose junction was left blank.
 pub type Name = Text where not it.is_empty(), "can't be blank"
@@ -16,6 +16,10 @@ pub data Reach { name: Name, from: Name, to: Name, length: Length }
 pub data Address { reach: Name, offset: Distance }
 
 pub data Gauge { name: Name, address: Address }
+
+// A point, and the limit on how far above it to look. A balance's query has `skips_point`, so that
+// the gauges at the point are treated as not there.
+pub data Query { point: Address, within: Distance?, skips_point: Bool = false }
 
 pub fn is_within(distance: Distance, within: Distance?) -> Bool {
   if within is some(limit) { distance <= limit } else { true }

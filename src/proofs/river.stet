@@ -6,8 +6,8 @@ spec fn Index.is_on(self, query: Query, link: Size) -> Bool {
     and query.point.offset <= @network.links[link].length
 }
 
-spec fn Query.lowest_offset(self) -> Span {
-  if @skips_point { @point.offset + 0.000001 } else { @point.offset }
+spec fn lowest_offset(query: Query) -> Span {
+  if query.skips_point { query.point.offset + 0.000001 } else { query.point.offset }
 }
 
 spec fn has_no_inflow_twice(found: [Inflow]) -> Bool {
@@ -74,13 +74,13 @@ proof fn flows_directly_or_from_above(
 }
 
 proof fn nearest_is_too_far(index: Index, query: Query, link: Size, spot: Spot) {
-  require index.is_on(query, link), index.is_lowest(link, query.lowest_offset(), spot)
+  require index.is_on(query, link), index.is_lowest(link, lowest_offset(query), spot)
   require is_beyond(spot.offset - query.point.offset, query.within)
   claim index.answers([], query)
 }
 
 proof fn nearest_answers(index: Index, query: Query, link: Size, spot: Spot, alone: Inflow) {
-  require index.is_on(query, link), index.is_lowest(link, query.lowest_offset(), spot)
+  require index.is_on(query, link), index.is_lowest(link, lowest_offset(query), spot)
   require alone.gauge == index.gauges[spot.gauge], alone.share is :all
   require alone.distance == spot.offset - query.point.offset,
     not is_beyond(alone.distance, query.within)
@@ -90,7 +90,7 @@ proof fn nearest_answers(index: Index, query: Query, link: Size, spot: Spot, alo
 // Whether a query's own link has no gauge that counts, and the rest of it is this scope.
 spec fn Index.goes_above(self, query: Query, scope: Scope) -> Bool {
   @is_on(query, scope.outlet)
-    and @is_lowest(scope.outlet, query.lowest_offset(), none)
+    and @is_lowest(scope.outlet, lowest_offset(query), none)
     and scope.base == @network.links[scope.outlet].length - query.point.offset
     and scope.within == query.within
 }
