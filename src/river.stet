@@ -390,13 +390,9 @@ pub fn Index.inflow(self, point: Address, within: Distance? = none) -> List<Infl
   claim never panics
   claim succeeds == @network.has_address(point)
   claim if fails fault { @network.is_fault_of(point, fault) }
-  claim if succeeds { not result.any(item => @offline.has(item.gauge.name)) }
-  claim if succeeds {
-    @answers(result, Query { point, within }) and is_in_order(result)
-  }
+  claim if succeeds { @is_inflow(result, point, within) }
 
-  var chart = Chart.new(proof_only(@network))
-  @answer(Query { point, within }, @network.link_at(point), edit chart)
+  @answer_alone(Query { point, within }, @network.link_at(point))
 }
 
 // Passes `each` the position of each query, which is a point and its limit, and what `inflow`
@@ -407,8 +403,22 @@ pub fn Index.inflows<E>(
   queries: [(Address, Distance?)],
   each: fn(Int, List<Inflow>) fails E,
 ) {
-  for (point, _) in queries { @check_address(point) }
-  @answer_each(queries.map(((point, within)) => Query { point, within }), each)
+  // The queries are answered in turn, and only if all of them can be. Without the `except`, `each`
+  // couldn't start a run of its own.
+  claim before hand_over<Int>(n, found) {
+    n == hand_over.calls.size
+      and queries.get(n) is some((point, within))
+      and @is_inflow(found, point, within)
+      and @has_points(queries)
+  } except [each]
+
+  claim if succeeds {
+    hand_over.calls.size == queries.size and @has_points(queries)
+  } except [each]
+
+  claim if fails { not @has_points(queries) or hand_over failed } except [each]
+
+  @answer_each(@inflow_requests(queries), each)
 }
 
 // Returns the gauges whose flows are subtracted from this one's, to get what the river gains above
@@ -419,47 +429,112 @@ pub fn Index.balance(self, name: Str, within: Distance? = none) -> List<Inflow> 
   claim never panics
   claim succeeds == @gauges.any(gauge => gauge.name == name)
   claim if fails unknown { unknown.name == name }
-  claim if succeeds { not result.any(item => @offline.has(item.gauge.name)) }
   claim if @offline.has(name) { succeeds and result.is_empty() }
-  claim if succeeds and not @offline.has(name) {
-    @locate(name) is some(point)
-      and @answers(result, Query { point, within, skips_point: true })
-      and is_in_order(result)
-  }
+  claim if succeeds and not @offline.has(name) { @is_balance(result, name, within) }
 
-  point = @locate(name) else fail UnknownGauge { name }
-  if @offline.has(name) { return [] }
-
-  var chart = Chart.new(proof_only(@network))
-  @answer(
-    Query { point, within, skips_point: true },
-    @network.link_numbers[point.reach],
-    edit chart,
-  )
+  number = @gauge_numbers.get(name) else fail UnknownGauge { name }
+  request = @balance_request(@gauges[number], within) else return []
+  @answer_alone(request.query, request.link)
 }
 
 // Passes `each` the name of each working gauge, in order, and what `balance` returns for it. They
 // share work as in `inflows`.
 pub fn Index.balances<E>(self, within: Distance?, each: fn(Name, List<Inflow>) fails E) {
-  names = @gauge_names().filter(name => not @offline.has(name))
-  queries = names.map(name => Query {
-    point: @gauges[@gauge_numbers[name]].address,
-    within,
-    skips_point: true,
-  })
+  claim before hand_over<Name>(name, found) {
+    @working_names().get(hand_over.calls.size) == name and @is_balance(found, name, within)
+  } except [each]
 
-  @answer_each(queries, (n, found) => each(names[n], found))
+  claim if succeeds { hand_over.calls.size == @working_names().size } except [each]
+  claim if fails { hand_over failed } except [each]
+
+  @answer_each(@balance_requests(within), each)
 }
 
-fn Index.answer_each<E>(self, queries: [Query], each: fn(Int, List<Inflow>) fails E) {
-  proved require every query in queries { @network.has_address(query.point) }
+// Returns the request for a gauge's balance, or none if it's offline.
+fn Index.balance_request(self, gauge: Gauge, within: Distance?) -> Request<Name>? {
+  if @offline.has(gauge.name) { return none }
 
-  links = queries.map(query => @network.link_numbers[query.point.reach])
-  var chart = Chart.new(proof_only(@network), links.map(link => @network.links[link].from))
-  for n, query in queries {
-    chart.start_query(n)
-    each(n, @answer(query, links[n], edit chart))
+  query = Query { point: gauge.address, within, skips_point: true }
+  Request { key: gauge.name, query, link: @network.link_numbers[gauge.address.reach] }
+}
+
+// One query of a run. `key` goes to the caller with its answer, and `link` is its point's.
+data Request<Key> { key: Key, query: Query, link: Size }
+
+// Returns a request for each working gauge's balance, in order of name.
+fn Index.balance_requests(self, within: Distance?) -> List<Request<Name>> {
+  claim terminates
+  claim never panics
+  claim result.map(request => request.key) == @working_names()
+  claim every request in result {
+    @locate(request.key) is some(point)
+      and request.query == Query { point, within, skips_point: true }
+      and @is_on(request.query, request.link)
   }
+
+  @gauge_names().filter_map(name => @balance_request(@gauges[@gauge_numbers[name]], within))
+}
+
+// Returns a request for each point and its limit, whose key is its position.
+fn Index.inflow_requests(self, queries: [(Address, Distance?)]) -> List<Request<Int>> {
+  claim terminates
+  claim never panics
+  claim succeeds == @has_points(queries)
+  claim if fails fault {
+    any (point, _) in queries { @network.is_fault_of(point, fault) }
+  }
+
+  claim if succeeds {
+    result.size == queries.size and every n, request in result {
+      request.key == n
+        and request.query == Query { point: queries[n].0, within: queries[n].1 }
+        and @is_on(request.query, request.link)
+    }
+  }
+
+  var requests = List<Request<Int>>()
+  for n, (point, within) in queries {
+    requests.push(Request { key: n, query: Query { point, within }, link: @network.link_at(point) })
+  }
+
+  requests
+}
+
+// Answers the requests in turn with one chart. This can't claim that it ends or never panics, since
+// `each` might not, so every other step is in a function that does.
+fn Index.answer_each<Key, E>(self, requests: [Request<Key>], each: fn(Key, List<Inflow>) fails E) {
+  proved require every request in requests { @is_on(request.query, request.link) }
+
+  var chart = @chart_for(requests.map(request => request.link))
+  for n, request in requests {
+    invariant chart.is_of(@network) and hand_over.calls.size == n
+
+    chart.start_query(n)
+    hand_over(request.key, @answer(request.query, request.link, edit chart), each)
+  }
+}
+
+// Returns a chart for a run of queries, whose points are on these links.
+fn Index.chart_for(self, links: [Size]) -> Chart {
+  proved require every link in links { link < @network.links.size }
+  claim terminates
+  claim never panics
+  claim result.is_of(@network)
+
+  Chart.new(proof_only(@network), links.map(link => @network.links[link].from))
+}
+
+// A claim can't name the calls of a caller's function, so it names this instead.
+fn hand_over<Key, E>(key: Key, found: List<Inflow>, each: fn(Key, List<Inflow>) fails E) {
+  each(key, found)
+}
+
+// One query has no others to share a chart with, so its chart never makes a pass.
+fn Index.answer_alone(self, query: Query, link: Size) -> List<Inflow> {
+  proved require @is_on(query, link)
+
+  var chart = Chart.new(proof_only(@network))
+  @answer(query, link, edit chart)
 }
 
 // `link` is the number of the point's link.
@@ -549,6 +624,31 @@ fn Index.nearest(self, query: Query, link: Size) -> Spot? {
 fn first_for(query: Query, placed: Placements) -> Spot? {
   offset = query.point.offset
   if query.skips_point { first_above(placed, offset) } else { first_from(placed, offset) }
+}
+
+// Whether these can be the inflow gauges of a point.
+spec fn Index.is_inflow(self, found: [Inflow], point: Address, within: Distance?) -> Bool {
+  @answers(found, Query { point, within }) and is_in_order(found) and @are_working(found)
+}
+
+// Whether these can be the balance of a working gauge.
+spec fn Index.is_balance(self, found: [Inflow], name: Str, within: Distance?) -> Bool {
+  @locate(name) is some(point)
+    and @answers(found, Query { point, within, skips_point: true })
+    and is_in_order(found)
+    and @are_working(found)
+}
+
+spec fn Index.are_working(self, found: [Inflow]) -> Bool {
+  not found.any(item => @offline.has(item.gauge.name))
+}
+
+spec fn Index.working_names(self) -> [Name] {
+  @gauge_names().filter(name => not @offline.has(name))
+}
+
+spec fn Index.has_points(self, queries: [(Address, Distance?)]) -> Bool {
+  every (point, _) in queries { @network.has_address(point) }
 }
 
 // The rules for a list of inflow gauges.
