@@ -1,5 +1,8 @@
 // An index of the gauges along a river network. This is the module that the library's users import.
-part proofs/river
+//
+// This file has the public calls and what they claim. The terms of those claims are in
+// river/rules.stet, and the other parts have the workings of the queries.
+part river/rules, river/upstream, river/requests, river/answer, proofs/river
 
 import sorted { SortedMap }
 import ./chart { Chart }
@@ -131,11 +134,6 @@ pub fn Index.mark_offline(edit self, name: Str) {
   _ = @offline.add(gauge.name)
 }
 
-// The placements of the gauges that aren't offline.
-fn Index.working(self) -> [Placements] {
-  if @without_offline is some(working) { working } else { @placements }
-}
-
 // Returns the address of the gauge that has this name.
 pub fn Index.locate(self, name: Str) -> Address? {
   claim terminates
@@ -209,21 +207,6 @@ pub fn Index.unlisted_dead_ends(self, mouths: Set<Name>) -> List<DeadEnd> {
   @dead_ends().filter(end => not mouths.has(end.junction))
 }
 
-// A list of exactly the dead ends passes both checks.
-pub proof fn accepts_the_dead_ends(index: Index, mouths: Set<Name>) {
-  require every name: Name { mouths.has(name) == index.network.is_dead_end(name) }
-  claim every name in mouths { index.check_mouth(name) returns _ }
-  claim index.unlisted_dead_ends(mouths).is_empty()
-}
-
-// Once the mouths are accepted, no water is stranded. Each reach flows to a listed mouth or on into
-// another reach, and since there's no circle (network.has_no_circle), it can't go on forever.
-pub proof fn water_ends_at_a_mouth(index: Index, mouths: Set<Name>, reach: Reach) {
-  claim if index.unlisted_dead_ends(mouths).is_empty() and index.network.reaches().has(reach) {
-    mouths.has(reach.to) or index.network.reaches().any(next => next.from == reach.to)
-  }
-}
-
 // Returns the gauges whose water reaches a point, nearest first and then by name. Each is listed
 // once, at its shortest distance. With `within`, it leaves out those that are further than that.
 pub fn Index.upstream(self, point: Address, within: Distance? = none) -> List<Found> {
@@ -265,122 +248,9 @@ pub fn Index.upstream(self, point: Address, within: Distance? = none) -> List<Fo
   }
 
   stretches = search.stretches(@network, point, within)
-  var found = List<Found>()
-  for done, stretch in stretches {
-    invariant has_no_repeats(found)
-    invariant every item in found {
-      any earlier in stretches[..done] { @is_found_on(item, earlier, within) }
-    }
-
-    invariant every earlier in stretches[..done] { @has_all_on(found, earlier, within) }
-
-    prove every gauge in @gauges {
-      if stretch.holds(@network, gauge.address) {
-        stretch.distance_to(gauge.address).units <= Int.max_value()
-      }
-    } by {
-      drainage.flows_within_total(
-        @network,
-        gauge.address,
-        point,
-        stretch.distance_to(gauge.address),
-      )
-    }
-
-    found.append(@gauges_on(stretch, within))
-  }
-
+  var found = @gauges_along(stretches, proof_only(point), within)
   found.sort_by(item => (item.distance, item.gauge.name[..]))
   found
-}
-
-// No listed gauge is below the point: not on its reach, and not anywhere that its water goes.
-pub proof fn lists_nothing_below(
-  index: Index,
-  point: Address,
-  within: Distance?,
-  item: Found,
-  distance: Length,
-) {
-  claim if index.upstream(point, within) returns found and found.has(item) {
-    not (item.gauge.address.reach == point.reach and item.gauge.address.offset < point.offset)
-      and not flows(index.network, point, item.gauge.address, distance)
-  }
-
-  drainage.flows_one_way(index.network, item.gauge.address, point, item.distance, distance)
-}
-
-fn Index.gauges_on(self, stretch: Stretch, within: Distance?) -> List<Found> {
-  proved require stretch.link < @network.links.size
-  proved require every gauge in @gauges {
-    if stretch.holds(@network, gauge.address) {
-      stretch.distance_to(gauge.address).units <= Int.max_value()
-    }
-  }
-
-  claim never panics
-  claim every item in result { @is_found_on(item, stretch, within) }
-  claim @has_all_on(result, stretch, within), has_no_repeats(result)
-
-  var found = List<Found>()
-  entries = @placements[stretch.link].iter().at_least((stretch.low, ""))
-  spec all = entries.entries()
-  proof entries.is_ascending_when_valid()
-  prove every i in 0..all.size {
-    all[i].value < @gauges.size and @gauges[all[i].value].address.offset == all[i].key.0
-  }
-
-  // An entry's gauge decides its whole key, so no gauge has two.
-  prove every entry in all { @gauges[entry.value].name == entry.key.1 }
-
-  // Each gauge on the stretch has an entry.
-  prove every n, gauge in @gauges {
-    if stretch.holds(@network, gauge.address) { all.any(entry => entry.value == n) }
-  }
-
-  prove every j in 0..all.size {
-    every i in 0..j { all[i].value != all[j].value }
-  }
-
-  for entry in entries {
-    invariant _rest.is_valid() and not _rest.is_reversed()
-    invariant found.size <= all.size and _rest.entries() == all[found.size..]
-    invariant every i, item in found {
-      all[i].value < @gauges.size
-        and item.gauge == @gauges[all[i].value]
-        and @is_found_on(item, stretch, within)
-    }
-
-    distance = stretch.base + (entry.key.0 - stretch.low)
-    if not is_within(distance, within) { break }
-    found.push(Found { gauge: @gauges[entry.value], distance })
-  }
-
-  found
-}
-
-spec fn has_no_repeats(found: [Found]) -> Bool {
-  every j in 0..found.size {
-    every i in 0..j { found[i].gauge.name != found[j].gauge.name }
-  }
-}
-
-spec fn Index.is_found_on(self, item: Found, stretch: Stretch, within: Distance?) -> Bool {
-  @gauges.has(item.gauge)
-    and stretch.holds(@network, item.gauge.address)
-    and item.distance == stretch.distance_to(item.gauge.address)
-    and not is_beyond(item.distance, within)
-}
-
-spec fn Index.has_all_on(self, found: [Found], stretch: Stretch, within: Distance?) -> Bool {
-  every gauge in @gauges {
-    if stretch.holds(@network, gauge.address)
-        and not is_beyond(stretch.distance_to(gauge.address), within) {
-      any item in found {
-        item.gauge == gauge and item.distance == stretch.distance_to(gauge.address)
-      }
-    }
-  }
 }
 
 // Returns the gauges whose flows can be added up to estimate the flow at a point, in the order of
@@ -448,296 +318,4 @@ pub fn Index.balances<E>(self, within: Distance?, each: fn(Name, List<Inflow>) f
   claim if fails { hand_over failed } except [each]
 
   @answer_each(@balance_requests(within), each)
-}
-
-// Returns the request for a gauge's balance, or none if it's offline.
-fn Index.balance_request(self, gauge: Gauge, within: Distance?) -> Request<Name>? {
-  if @offline.has(gauge.name) { return none }
-
-  query = Query { point: gauge.address, within, skips_point: true }
-  Request { key: gauge.name, query, link: @network.link_numbers[gauge.address.reach] }
-}
-
-// One query of a run. `key` goes to the caller with its answer, and `link` is its point's.
-data Request<Key> { key: Key, query: Query, link: Size }
-
-// Returns a request for each working gauge's balance, in order of name.
-fn Index.balance_requests(self, within: Distance?) -> List<Request<Name>> {
-  claim terminates
-  claim never panics
-  claim result.map(request => request.key) == @working_names()
-  claim every request in result {
-    @locate(request.key) is some(point)
-      and request.query == Query { point, within, skips_point: true }
-      and @is_on(request.query, request.link)
-  }
-
-  @gauge_names().filter_map(name => @balance_request(@gauges[@gauge_numbers[name]], within))
-}
-
-// Returns a request for each point and its limit, whose key is its position.
-fn Index.inflow_requests(self, queries: [(Address, Distance?)]) -> List<Request<Int>> {
-  claim terminates
-  claim never panics
-  claim succeeds == @has_points(queries)
-  claim if fails fault {
-    any (point, _) in queries { @network.is_fault_of(point, fault) }
-  }
-
-  claim if succeeds {
-    result.size == queries.size and every n, request in result {
-      request.key == n
-        and request.query == Query { point: queries[n].0, within: queries[n].1 }
-        and @is_on(request.query, request.link)
-    }
-  }
-
-  var requests = List<Request<Int>>()
-  for n, (point, within) in queries {
-    requests.push(Request { key: n, query: Query { point, within }, link: @network.link_at(point) })
-  }
-
-  requests
-}
-
-// Answers the requests in turn with one chart. This can't claim that it ends or never panics, since
-// `each` might not, so every other step is in a function that does.
-fn Index.answer_each<Key, E>(self, requests: [Request<Key>], each: fn(Key, List<Inflow>) fails E) {
-  proved require every request in requests { @is_on(request.query, request.link) }
-
-  var chart = @chart_for(requests.map(request => request.link))
-  for n, request in requests {
-    invariant chart.is_of(@network) and hand_over.calls.size == n
-
-    chart.start_query(n)
-    hand_over(request.key, @answer(request.query, request.link, edit chart), each)
-  }
-}
-
-// Returns a chart for a run of queries, whose points are on these links.
-fn Index.chart_for(self, links: [Size]) -> Chart {
-  proved require every link in links { link < @network.links.size }
-  claim terminates
-  claim never panics
-  claim result.is_of(@network)
-
-  Chart.new(proof_only(@network), links.map(link => @network.links[link].from))
-}
-
-// A claim can't name the calls of a caller's function, so it names this instead.
-fn hand_over<Key, E>(key: Key, found: List<Inflow>, each: fn(Key, List<Inflow>) fails E) {
-  each(key, found)
-}
-
-// One query has no others to share a chart with, so its chart never makes a pass.
-fn Index.answer_alone(self, query: Query, link: Size) -> List<Inflow> {
-  proved require @is_on(query, link)
-
-  var chart = Chart.new(proof_only(@network))
-  @answer(query, link, edit chart)
-}
-
-// `link` is the number of the point's link.
-fn Index.answer(self, query: Query, link: Size, edit chart: Chart) -> List<Inflow> {
-  proved require @is_on(query, link), chart.is_of(@network)
-  claim terminates
-  claim never panics
-  claim chart.is_of(@network), @answers(result, query), is_in_order(result)
-
-  // All the water from further up passes this gauge, and if it's beyond the limit then so is the
-  // rest.
-  if @nearest(query, link) is some(spot) {
-    distance = spot.offset - query.point.offset
-    if not is_within(distance, query.within) {
-      proof nearest_is_too_far(self, query, link, spot)
-      return []
-    }
-
-    alone = Inflow { gauge: @gauges[spot.gauge], distance, share: :all }
-    proof nearest_answers(self, query, link, spot, alone)
-    return [alone]
-  }
-
-  base = @network.links[link].length - query.point.offset
-  scope = Scope { outlet: link, base, within: query.within }
-  proof placements_fit(self)
-  chosen = @choose(query, scope, edit chart)
-  prove every item in chosen { @is_lowest(item.link, 0, item.spot) }
-  var found = chosen.map(item => Inflow {
-    gauge: @gauges[item.spot.gauge],
-    distance: item.distance,
-    share: item.share,
-  })
-
-  prove has_no_inflow_twice(found)
-  found.sort_by(item => (item.distance, item.gauge.name[..]))
-  proof chosen_answer(self, query, scope, chosen, found)
-  found
-}
-
-// Chooses a query's rows, with stand-ins in place of the offline ones. The point's own link has no
-// working gauge that counts.
-fn Index.choose(self, query: Query, scope: Scope, edit chart: Chart) -> List<Exposed> {
-  proved require scope.is_in(@network), chart.is_of(@network)
-  claim terminates
-  claim never panics
-  claim chart.is_of(@network), inflow.are_apart(@network, result)
-  claim every item in result { inflow.is_right(@network, @working(), scope, item) }
-  claim inflow.drops_none(@network, @working(), scope, result)
-
-  proof placements_fit(self)
-  var rows: List<Exposed>? = none
-  if first_for(query, @placements[scope.outlet]) is none {
-    found = inflow.choose(@network, @placements, edit chart, scope)
-    if @without_offline is none
-        or found.all(row => first_from(@working()[row.link], 0) == row.spot) {
-      proof working_are_among_all(self)
-      return found
-    }
-
-    rows = found
-  }
-
-  // Stand-ins cost a balance each, and only matter if one of the rows wouldn't be exposed anyway.
-  if not inflow.could_expose_more(@network, @placements, @working(), edit chart, scope) {
-    return inflow.choose(@network, @working(), edit chart, scope)
-  }
-
-  // An offline gauge on the point's own link is replaced by its balance, which has no limit.
-  replaced =
-    rows else inflow.choose(@network, @placements, edit chart, Scope { ..scope, within: none })
-  feet = stand_ins.propose(@network, @placements, @working(), edit chart, scope, replaced)
-  inflow.choose(@network, @working(), edit chart, scope, feet)
-}
-
-// Returns the first gauge that counts on the point's own link.
-fn Index.nearest(self, query: Query, link: Size) -> Spot? {
-  proved require @is_on(query, link)
-  claim terminates
-  claim never panics
-  claim @is_lowest(link, lowest_offset(query), result)
-
-  first_for(query, @working()[link])
-}
-
-// Returns the first of these gauges that a query meets, going up the point's own link.
-fn first_for(query: Query, placed: Placements) -> Spot? {
-  offset = query.point.offset
-  if query.skips_point { first_above(placed, offset) } else { first_from(placed, offset) }
-}
-
-// Whether these can be the inflow gauges of a point.
-spec fn Index.is_inflow(self, found: [Inflow], point: Address, within: Distance?) -> Bool {
-  @answers(found, Query { point, within }) and is_in_order(found) and @are_working(found)
-}
-
-// Whether these can be the balance of a working gauge.
-spec fn Index.is_balance(self, found: [Inflow], name: Str, within: Distance?) -> Bool {
-  @locate(name) is some(point)
-    and @answers(found, Query { point, within, skips_point: true })
-    and is_in_order(found)
-    and @are_working(found)
-}
-
-spec fn Index.are_working(self, found: [Inflow]) -> Bool {
-  not found.any(item => @offline.has(item.gauge.name))
-}
-
-spec fn Index.working_names(self) -> [Name] {
-  @gauge_names().filter(name => not @offline.has(name))
-}
-
-spec fn Index.has_points(self, queries: [(Address, Distance?)]) -> Bool {
-  every (point, _) in queries { @network.has_address(point) }
-}
-
-// The rules for a list of inflow gauges.
-spec fn Index.answers(self, found: [Inflow], query: Query) -> Bool {
-  (every item in found { @is_kept(item, query) and @has_its_share(item, query.point) })
-    and @counts_no_water_twice(found)
-    and every gauge in @gauges {
-      every distance: Distance {
-        if @counts(gauge, query, distance) { @is_accounted_for(gauge.address, query.point, found) }
-      }
-    }
-}
-
-// Whether a working gauge's water travels this far to the point, within the limit, and it isn't
-// left out.
-spec fn Index.counts(self, gauge: Gauge, query: Query, distance: Distance) -> Bool {
-  flows(@network, gauge.address, query.point, distance)
-    and not is_beyond(distance, query.within)
-    and not @offline.has(gauge.name)
-    and not (query.skips_point and gauge.address == query.point)
-}
-
-// Whether this is a gauge that counts, at its shortest distance, and the first working one by name
-// at its address.
-spec fn Index.is_kept(self, item: Inflow, query: Query) -> Bool {
-  @gauges.has(item.gauge)
-    and @counts(item.gauge, query, item.distance)
-    and (every distance: Distance {
-      if flows(@network, item.gauge.address, query.point, distance) { item.distance <= distance }
-    })
-    and every other in @gauges {
-      if other.address == item.gauge.address and not @offline.has(other.name) {
-        item.gauge.name <= other.name
-      }
-    }
-}
-
-// A share is `part` exactly if some route from the gauge gets to a dead end without the point's
-// reach.
-spec fn Index.has_its_share(self, item: Inflow, point: Address) -> Bool {
-  source = @network.link_numbers.get(item.gauge.address.reach) else return false
-  target = @network.link_numbers.get(point.reach) else return false
-  (item.share is :part)
-    == (source != target
-      and can_miss(@network.links, @network.links[source].to, @network.links[target]))
-}
-
-// Whether water flows any distance from one address to another, as it does 0 to the same address.
-spec fn Index.drains_to(self, from: Address, to: Address) -> Bool {
-  any distance: Sum { flows(@network, from, to, distance.value) }
-}
-
-spec fn Index.counts_no_water_twice(self, found: [Inflow]) -> Bool {
-  every upper in found {
-    every lower in found {
-      upper == lower or not @drains_to(upper.gauge.address, lower.gauge.address)
-    }
-  }
-}
-
-// Whether a listed gauge is at an address or upstream of it, or further down its reach, or on each
-// of its ways from there to the point.
-spec fn Index.is_accounted_for(self, address: Address, point: Address, found: [Inflow]) -> Bool {
-  source = @network.link_numbers.get(address.reach) else return false
-  target = @network.link_numbers.get(point.reach) else return false
-  (any item in found { @drains_to(item.gauge.address, address) })
-    or (any item in found {
-      item.gauge.address.reach == address.reach and item.gauge.address.offset <= address.offset
-    })
-    or (source != target and every route: Route {
-      if is_route(
-        @network.links,
-        route.links,
-        @network.links[source].to,
-        @network.links[target].from,
-      ) {
-        any item in found {
-          item.gauge.address.reach == point.reach
-            or route.links.any(link => link.name == item.gauge.address.reach)
-        }
-      }
-    })
-}
-
-// Nearest first and then by name, so none is listed twice.
-spec fn is_in_order(found: [Inflow]) -> Bool {
-  every j in 0..found.size {
-    every i in 0..j {
-      (found[i].distance, found[i].gauge.name) < (found[j].distance, found[j].gauge.name)
-    }
-  }
 }
