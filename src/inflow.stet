@@ -27,7 +27,6 @@ type Choice {
   to_open: List<Size>,
   to_shade: List<Size> = [],
   exposed: List<Exposed> = [],
-  is_supposing: Bool = false,  // Whether a junction may be shaded with no exposed gauge above it.
 }
 
 // Returns the inflow gauges of a point, given that none is on its own link. The junctions in
@@ -78,14 +77,14 @@ pub fn could_expose_more(
   claim chart.is_of(network)
 
   var survey = Survey.new(network, scope)
-  var choice = Choice { to_open: [network.links[scope.outlet].from], is_supposing: true }
+  var choice = Choice { to_open: [network.links[scope.outlet].from] }
   choice.settle(network, working, edit chart, edit survey)
   exposed = choice.exposed.size
 
   var checked = 0, has_left_survey = false
   while checked < choice.open.size and choice.exposed.size == exposed {
     invariant survey.is_sound(network) and chart.is_of(network)
-    invariant choice.is_sound(network, working, survey) and choice.is_supposing
+    invariant choice.is_sound(network, working, survey)
     decreases network.junctions.size - checked
 
     proof pigeonhole_in_range(choice.open.keys(), at => at, 0, network.junctions.size)
@@ -139,13 +138,14 @@ fn Choice.settle(
   claim terminates
   claim never panics
   claim survey.is_sound(network), survey.scope == old survey.scope, chart.is_of(network)
-  claim @is_sound(network, placements, survey), @is_settled(), @is_supposing == old @is_supposing
+  claim @is_sound(network, placements, survey), @is_settled()
+  claim @keeps_shade_real(network, old self)
 
   proof pigeonhole_in_range(@open.keys(), at => at, 0, network.junctions.size)
   proof pigeonhole_in_range(@shaded.keys(), at => at, 0, network.junctions.size)
   while not @is_settled() {
     invariant survey.is_sound(network) and survey.scope == old survey.scope and chart.is_of(network)
-    invariant @is_sound(network, placements, survey) and @is_supposing == old @is_supposing
+    invariant @is_sound(network, placements, survey) and @keeps_shade_real(network, old self)
     invariant @open.size + @shaded.size <= 2 * network.junctions.size
     decreases (
       2 * network.junctions.size - @open.size - @shaded.size,
@@ -190,6 +190,7 @@ fn Choice.open_next(edit self, network: Network, placements: [Placements], surve
   claim terminates
   claim never panics
   claim @is_sound(network, placements, survey), @is_further_on(old self)
+  claim @keeps_shade_real(network, old self)
 
   at = @to_open.pop() else panic("there's a junction to open")
   if not @open.add(at) or survey.leaves_out(at) { return }
@@ -198,7 +199,7 @@ fn Choice.open_next(edit self, network: Network, placements: [Placements], surve
   inflows = network.junctions[at].inflows
   for count, link in inflows {
     invariant @open.has(at) and @open.size > old @open.size and @shaded.size == old @shaded.size
-    invariant @is_orderly(network, placements, survey)
+    invariant @is_orderly(network, placements, survey) and @keeps_shade_real(network, old self)
     invariant every n, other in network.links {
       other.to == at or @has_followed(network, placements, survey, n)
     }
@@ -239,6 +240,7 @@ fn Choice.go_up(
   }
 
   claim every item in @exposed { item.link == link or (old @exposed).has(item) }
+  claim @keeps_shade_real(network, old self)
 
   proof if foot is some(place) {
     goes_further(network, survey.scope, network.links[link], place.distance)
@@ -274,6 +276,7 @@ fn Choice.shade_next(
   claim terminates
   claim never panics
   claim @is_sound(network, placements, survey), @is_further_on(old self)
+  claim @keeps_shade_real(network, old self)
 
   at = @to_shade.pop() else panic("there's a junction to shade")
   if not @shaded.add(at) { return }

@@ -26,14 +26,11 @@ spec fn Choice.is_orderly(
     and @will_open(outlet.from)
     and (every at in @open { at < network.junctions.size })
     and (every at in @to_open { at < network.junctions.size })
-    and (every at in @to_shade { survey.done.has(at) and @is_below_exposed(network, at) })
+    and (every at in @to_shade { survey.done.has(at) })
     and (every at in @shaded {
-      survey.done.get(at) is some(place)
-        and @is_below_exposed(network, at)
-        and @will_open(at)
-        and every way in place.ways {
-          way < network.links.size and @will_shade(network.links[way].to)
-        }
+      survey.done.get(at) is some(place) and @will_open(at) and every way in place.ways {
+        way < network.links.size and @will_shade(network.links[way].to)
+      }
     })
     and @exposed.all_distinct(item => item.link)
     and every item in @exposed {
@@ -48,8 +45,18 @@ spec fn Choice.is_orderly(
     }
 }
 
+// Whether all the shade comes from exposed gauges, as it does until a caller adds some.
+spec fn Choice.is_shade_real(self, network: Network) -> Bool {
+  (every at in @to_shade { @is_below_exposed(network, at) })
+    and every at in @shaded { @is_below_exposed(network, at) }
+}
+
+spec fn Choice.keeps_shade_real(self, network: Network, earlier: Choice) -> Bool {
+  @is_shade_real(network) or not earlier.is_shade_real(network)
+}
+
 spec fn Choice.is_below_exposed(self, network: Network, at: Size) -> Bool {
-  @is_supposing or any item in @exposed {
+  any item in @exposed {
     item.link < network.links.size and leads(network.links, network.links[item.link].to, at)
   }
 }
@@ -97,7 +104,7 @@ spec fn Choice.ends_with(
 ) -> Bool {
   survey.is_true(network)
     and @is_sound(network, placements, survey)
-    and not @is_supposing
+    and @is_shade_real(network)
     and @to_open.is_empty()
     and @to_shade.is_empty()
     and chosen.all_distinct(item => item.link)
