@@ -14,19 +14,20 @@ import ./chart { Chart }
 import ./drainage { Route, is_route, leads }
 import ./flow { Link }
 import ./network { Network }
-import ./placements { Placements, Spot, first_from }
+import ./placements { Placements, Spot, first_from, fit, has_gauge_above }
 import ./survey { Place, Scope, Survey, goes_further, misses_no_way }
 import ./terms { Distance, Share, Span, is_beyond, is_within }
 
 // The lowest gauge on a link.
 pub data Exposed { link: Size, spot: Spot, distance: Distance, share: Share }
 
-type Choice {
-  open: Set<Size> = Set(),
+// A choice that's under way.
+pub type Choice {
+  pub readonly open: Set<Size> = Set(),
   shaded: Set<Size> = Set(),
   to_open: List<Size>,
   to_shade: List<Size> = [],
-  exposed: List<Exposed> = [],
+  pub readonly exposed: List<Exposed> = [],
 }
 
 // Returns the inflow gauges of a point, given that none is on its own link. The junctions in
@@ -48,7 +49,7 @@ pub fn choose(
   claim drops_none(network, placements, scope, result)
 
   var survey = Survey.new(network, scope)
-  var choice = Choice { to_open: [network.links[scope.outlet].from] }
+  var choice = Choice.new(network, scope)
   choice.to_open.append(opened)
   choice.settle(network, placements, edit chart, edit survey)
 
@@ -59,72 +60,17 @@ pub fn choose(
   chosen
 }
 
-// Whether some working gauge that isn't exposed might be, if the gauges that are offline or beyond
-// the limit could set others aside. At most, each that ends at an open junction would shade it.
-pub fn could_expose_more(
-  network: Network,
-  all: [Placements],
-  working: [Placements],
-  edit chart: Chart,
-  scope: Scope,
-) -> Bool {
-  proved require scope.is_in(network),
-    fit(network, all),
-    fit(network, working),
-    chart.is_of(network)
-  claim terminates
-  claim never panics
-  claim chart.is_of(network)
+pub fn Choice.new(network: Network, scope: Scope) -> Choice {
+  proved require scope.is_in(network)
 
-  var survey = Survey.new(network, scope)
-  var choice = Choice { to_open: [network.links[scope.outlet].from] }
-  choice.settle(network, working, edit chart, edit survey)
-  exposed = choice.exposed.size
-
-  var checked = 0, has_left_survey = false
-  while checked < choice.open.size and choice.exposed.size == exposed {
-    invariant survey.is_sound(network) and chart.is_of(network)
-    invariant choice.is_sound(network, working, survey)
-    decreases network.junctions.size - checked
-
-    proof pigeonhole_in_range(choice.open.keys(), at => at, 0, network.junctions.size)
-    at = choice.open.key_at(checked)
-    checked += 1
-    if not survey.leaves_out(at) and not has_gauge_above(network, all, at) { continue }
-
-    spec earlier = survey
-    survey.extend_to(network, edit chart, at)
-    proof survives_extension(network, working, choice, earlier, survey)
-    if survey.done.has(at) {
-      choice.to_shade.push(at)
-    } else if not has_left_survey {
-      // If one junction beyond the survey is open, then any of them could be shaded.
-      has_left_survey = true
-      choice.to_shade.append(ends(network, survey.ways_in(proof_only(network))))
-    }
-
-    choice.settle(network, working, edit chart, edit survey)
-  }
-
-  choice.exposed.size > exposed
+  Choice { to_open: [network.links[scope.outlet].from] }
 }
 
-// Whether any link that ends at a junction has a gauge.
-fn has_gauge_above(network: Network, placements: [Placements], at: Size) -> Bool {
-  proved require placements.size == network.links.size, at < network.junctions.size
-
-  network.junctions[at].inflows.any(n => first_from(placements[n], 0) is not none)
-}
-
-// Returns the junctions that these links flow to.
-fn ends(network: Network, links: [Size]) -> List<Size> {
-  proved require every n in links { n < network.links.size }
-
-  links.map(n => network.links[n].to)
-}
+// Has the next `settle` shade a junction, as if a gauge just above it were exposed.
+pub fn Choice.shade(edit self, at: Size) { @to_shade.push(at) }
 
 // Opens and shades junctions until there are no more.
-fn Choice.settle(
+pub fn Choice.settle(
   edit self,
   network: Network,
   placements: [Placements],
@@ -175,7 +121,7 @@ fn Choice.settle(
   }
 }
 
-fn Choice.is_settled(self) -> Bool { @to_open.is_empty() and @to_shade.is_empty() }
+pub fn Choice.is_settled(self) -> Bool { @to_open.is_empty() and @to_shade.is_empty() }
 
 // Goes up each link that ends at the next junction, to its lowest gauge within the limit or to its
 // top.
@@ -293,14 +239,7 @@ fn Choice.shade_next(
   }
 
   @to_open.push(at)
-  @to_shade.append(ends(network, ways))
-}
-
-// Whether each link has its placements, whose gauges are all on it.
-pub spec fn fit(network: Network, placements: [Placements]) -> Bool {
-  placements.size == network.links.size and every n, placed in placements {
-    if first_from(placed, 0) is some(spot) { spot.offset <= network.links[n].length }
-  }
+  @to_shade.append(ways.map(way => network.links[way].to))
 }
 
 // Whether this is a link's lowest gauge, within the limit, with its shortest distance and its

@@ -1,4 +1,4 @@
-// Where the gauges are along one reach.
+// Where the gauges are along each reach.
 import sorted { SortedMap }
 import ./network { Network }
 import ./terms { Distance, Gauge, Name }
@@ -70,4 +70,27 @@ pub fn first_from(placed: Placements, low: Distance) -> Spot? {
 // The same, but without the gauges at this very offset. Offsets are whole millionths.
 pub fn first_above(placed: Placements, offset: Distance) -> Spot? {
   first_from(placed, try offset.checked_add(0.000001))
+}
+
+// Whether any link that ends at a junction has a gauge.
+pub fn has_gauge_above(network: Network, placements: [Placements], at: Size) -> Bool {
+  proved require placements.size == network.links.size, at < network.junctions.size
+
+  network.junctions[at].inflows.any(n => first_from(placements[n], 0) is not none)
+}
+
+// Whether each link has its placements, whose gauges are all on it.
+pub spec fn fit(network: Network, placements: [Placements]) -> Bool {
+  placements.size == network.links.size and every n, placed in placements {
+    if first_from(placed, 0) is some(spot) { spot.offset <= network.links[n].length }
+  }
+}
+
+// Whether each link's lowest gauge in `all` is no higher than its lowest in `some_of`.
+pub spec fn are_among(some_of: [Placements], all: [Placements]) -> Bool {
+  some_of.size == all.size and every link, placed in some_of {
+    if first_from(placed, 0) is some(spot) {
+      first_from(all[link], 0) is some(lowest) and lowest.offset <= spot.offset
+    }
+  }
 }

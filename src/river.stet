@@ -9,7 +9,9 @@ import ./chart { Chart }
 import ./drainage { Route, Sum, can_miss, flows, is_route }
 import ./inflow { Exposed }
 import ./network { Network }
-import ./placements { Placements, Spot, are_placed, first_above, first_from, place, unplace }
+import ./placements {
+  Placements, Spot, are_among, are_placed, first_above, first_from, fit, place, unplace,
+}
 import ./search { Stretch }
 import ./stand_ins
 import ./survey { Scope }

@@ -10,7 +10,12 @@ spec fn Choice.is_further_on(self, earlier: Choice) -> Bool {
       and @to_open.size + @to_shade.size < earlier.to_open.size + earlier.to_shade.size)
 }
 
-spec fn Choice.is_sound(self, network: Network, placements: [Placements], survey: Survey) -> Bool {
+pub spec fn Choice.is_sound(
+  self,
+  network: Network,
+  placements: [Placements],
+  survey: Survey,
+) -> Bool {
   @is_orderly(network, placements, survey)
     and every n in 0..network.links.size { @has_followed(network, placements, survey, n) }
 }
@@ -51,7 +56,7 @@ spec fn Choice.is_shade_real(self, network: Network) -> Bool {
     and every at in @shaded { @is_below_exposed(network, at) }
 }
 
-spec fn Choice.keeps_shade_real(self, network: Network, earlier: Choice) -> Bool {
+pub spec fn Choice.keeps_shade_real(self, network: Network, earlier: Choice) -> Bool {
   @is_shade_real(network) or not earlier.is_shade_real(network)
 }
 
@@ -80,7 +85,7 @@ spec fn Choice.has_followed(
   }
 }
 
-proof fn survives_extension(
+pub proof fn survives_extension(
   network: Network,
   placements: [Placements],
   choice: Choice,

@@ -40,17 +40,11 @@ spec fn Index.is_lowest(self, link: Size, low: Span, lowest: Spot?) -> Bool {
 }
 
 proof fn placements_fit(index: Index) {
-  claim inflow.fit(index.network, index.placements), inflow.fit(index.network, index.working())
+  claim fit(index.network, index.placements), fit(index.network, index.working())
   claim every link, placed in index.working() { index.is_lowest(link, 0, first_from(placed, 0)) }
 }
 
-proof fn working_are_among_all(index: Index) {
-  claim every link, placed in index.working() {
-    if first_from(placed, 0) is some(spot) {
-      first_from(index.placements[link], 0) is some(lowest) and lowest.offset <= spot.offset
-    }
-  }
-}
+proof fn working_are_among_all(index: Index) { claim are_among(index.working(), index.placements) }
 
 // Water can't leave a reach and come back to it, and no route has a negative length.
 proof fn flows_directly_or_from_above(

@@ -40,8 +40,7 @@ fn Index.answer(self, query: Query, link: Size, edit chart: Chart) -> List<Inflo
   found
 }
 
-// Chooses a query's rows, with stand-ins in place of the offline ones. The point's own link has no
-// working gauge that counts.
+// Chooses a query's rows, given that the point's own link has no working gauge that counts.
 fn Index.choose(self, query: Query, scope: Scope, edit chart: Chart) -> List<Exposed> {
   proved require scope.is_in(@network), chart.is_of(@network)
   claim terminates
@@ -51,28 +50,13 @@ fn Index.choose(self, query: Query, scope: Scope, edit chart: Chart) -> List<Exp
   claim inflow.drops_none(@network, @working(), scope, result)
 
   proof placements_fit(self)
-  var rows: List<Exposed>? = none
-  if first_for(query, @placements[scope.outlet]) is none {
-    found = inflow.choose(@network, @placements, edit chart, scope)
-    if @without_offline is none
-        or found.all(row => first_from(@working()[row.link], 0) == row.spot) {
-      proof working_are_among_all(self)
-      return found
-    }
-
-    rows = found
+  if @without_offline is none {
+    return inflow.choose(@network, @placements, edit chart, scope)
   }
 
-  // Stand-ins cost a balance each, and only matter if one of the rows wouldn't be exposed anyway.
-  if not inflow.could_expose_more(@network, @placements, @working(), edit chart, scope) {
-    return inflow.choose(@network, @working(), edit chart, scope)
-  }
-
-  // An offline gauge on the point's own link is replaced by its balance, which has no limit.
-  replaced =
-    rows else inflow.choose(@network, @placements, edit chart, Scope { ..scope, within: none })
-  feet = stand_ins.propose(@network, @placements, @working(), edit chart, scope, replaced)
-  inflow.choose(@network, @working(), edit chart, scope, feet)
+  is_outlet_gauged = first_for(query, @placements[scope.outlet]) is not none
+  proof working_are_among_all(self)
+  stand_ins.choose(@network, @placements, @working(), edit chart, scope, is_outlet_gauged)
 }
 
 // Returns the first gauge that counts on the point's own link.
