@@ -16,6 +16,9 @@ import ./network { Network }
 // A pass goes over about this many links in the time that a survey takes for one turn.
 const links_per_turn = 64
 
+// A pass gives each point a bit of a u64.
+const points_per_pass = 64
+
 data Hop { from: Size, to: Size }
 
 pub type Chart {
@@ -77,7 +80,7 @@ pub fn Chart.count_turn(edit self, network: Network) {
       @heights = heights_of(network, @hops)
     }
 
-    @marked_until = min(@query + 64, @tops.size)
+    @marked_until = min(@query + points_per_pass, @tops.size)
     @marks = marks_for(network, @hops, @tops[@query..@marked_until])
     @turns = 0
   }
@@ -108,7 +111,7 @@ fn heights_of(network: Network, hops: [Hop]) -> List<Size> {
 }
 
 fn marks_for(network: Network, hops: [Hop], tops: [Size]) -> List<u64> {
-  proved require go_up(network, hops), tops.size <= 64
+  proved require go_up(network, hops), tops.size <= points_per_pass
   proved require every top in tops { top < network.junctions.size }
   claim terminates
   claim never panics

@@ -26,6 +26,11 @@ pub data Place { distance: Distance, ways: List<Size>, share: Share }
 // What's known so far of a junction that's just above some that are done.
 data Waiting { distance: Distance, ways: List<Size> = [] }
 
+// The turns that the descents have spent on a junction. They first pass each of its outflows, once
+// that's known to stray or to end at a junction that's done. Then they pay for each of its inflows,
+// which finishing it will go up.
+data Descent { outflows: Size = 0, inflows: Size = 0 }
+
 data Ranked { junction: Size, rank: Int }
 
 fn is_further_down(a: Ranked, b: Ranked) -> Bool { a.rank > b.rank }
@@ -56,10 +61,8 @@ pub type Survey {
   waiting: Map<Size, Waiting> = Map(),
   near: Set<Size> = Set(),         // The waiting junctions that are within the limit.
   by_rank: Heap<Ranked> = Heap(),  // This may still hold junctions that are done.
-  climbed: Size = 0,               // The turns that the climb has spent on its next junction.
-  // The turns that the descents have spent on each junction: one for each outflow that strays or
-  // ends at a junction that's done, and then one for each inflow.
-  descended: Map<Size, Size> = Map(),
+  climbed: Size = 0,               // The inflows of its next junction that the climb has paid for.
+  descended: Map<Size, Descent> = Map(),
   from_near: List<Size> = [],  // The trail of the descent from within the limit.
 }
 
@@ -106,7 +109,7 @@ pub fn Survey.extend_to(edit self, network: Network, edit chart: Chart, at: Size
   while not @is_through_with(at) {
     invariant @is_sound(network) and @extends(old self) and @done.size <= network.junctions.size
     invariant chart.is_of(network) and every junction in trail { junction < network.junctions.size }
-    decreases (network.junctions.size - @done.size, @by_rank.size, (1 << 56) - @climbed)
+    decreases (network.junctions.size - @done.size, @by_rank.size, Size.largest() - @climbed)
 
     chart.count_turn(network)
     @widen(network, chart)
@@ -197,17 +200,20 @@ fn Survey.descend(edit self, network: Network, chart: Chart, edit trail: List<Si
   }
 
   junction = network.junctions[at]
-  turns = @descended.get(at) else 0
-  if junction.outflows.get(turns) is some(n)
+  spent = @spent_on(at)
+  if junction.outflows.get(spent.outflows) is some(n)
       and not @is_settled(network, chart, network.links[n].to) {
     trail.push(network.links[n].to)
-  } else if turns < junction.outflows.size
-      or turns - junction.outflows.size < junction.inflows.size {
-    @descended[at] = turns + 1
+  } else if spent.outflows < junction.outflows.size {
+    @descended[at] = Descent { ..spent, outflows: spent.outflows + 1 }
+  } else if spent.inflows < junction.inflows.size {
+    @descended[at] = Descent { ..spent, inflows: spent.inflows + 1 }
   } else {
     @finish(network, at)
   }
 }
+
+fn Survey.spent_on(self, at: Size) -> Descent { @descended.get(at) else Descent {} }
 
 // Whether a junction is done, or is known to stray. One that led to the point would be waiting once
 // all below it was done, and until then would be above one that's waiting.
@@ -219,7 +225,7 @@ fn Survey.is_settled(self, network: Network, chart: Chart, at: Size) -> Bool {
     @done.has(at) or not leads(network.links, at, @scope.top(network))
   }
 
-  claim if not result and (@descended.get(at) else 0) >= network.junctions[at].outflows.size {
+  claim if not result and @spent_on(at).outflows >= network.junctions[at].outflows.size {
     @waiting.has(at)
   }
 
@@ -231,7 +237,7 @@ fn Survey.is_settled(self, network: Network, chart: Chart, at: Size) -> Bool {
   lowest = @by_rank.peek() else return true
   network.junctions[at].rank > lowest.rank
     or chart.rules_out(proof_only(network), at, network.links[@scope.outlet].from)
-    or (@descended.get(at) else 0) >= network.junctions[at].outflows.size
+    or @spent_on(at).outflows >= network.junctions[at].outflows.size
 }
 
 fn Survey.finish_if_ready(edit self, network: Network, at: Size) {

@@ -25,9 +25,9 @@ spec fn Survey.is_orderly(self, network: Network) -> Bool {
     })
     and (every at in @near { @waiting.has(at) })
     and (every at in @from_near { at < network.junctions.size })
-    and (every at, turns in @descended {
+    and (every at, spent in @descended {
       at < network.junctions.size and every i, n in network.junctions[at].outflows {
-        if i < turns and leads(network.links, network.links[n].to, @scope.top(network)) {
+        if i < spent.outflows and leads(network.links, network.links[n].to, @scope.top(network)) {
           @done.has(network.links[n].to)
         }
       }
