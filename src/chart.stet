@@ -27,7 +27,7 @@ pub type Chart {
   marked_until: Size = 0,  // The first query that the last pass didn't cover.
   turns: Size = 0,  // The turns that surveys have taken since then, up to what a pass costs.
   // These are empty until the first pass.
-  hops: List<Hop> = [],  // All the links, with those that end furthest down first.
+  hops: List<Hop> = [],  // All the links, in falling order of the rank that they end at.
   heights: List<Size> = [],  // By junction, the most links on any way from it to a dead end.
   marks: List<u64> = [],  // By junction.
 }
@@ -89,7 +89,7 @@ pub fn Chart.count_turn(edit self, network: Network) {
 fn hops_up(network: Network) -> List<Hop> {
   claim terminates
   claim never panics
-  claim go_up(network, result)
+  claim are_sorted_links(network, result)
 
   var hops = network.links.map(link => Hop { from: link.from, to: link.to })
   hops.sort_by_int(hop => -1 - network.junctions[hop.to].rank)
@@ -97,7 +97,7 @@ fn hops_up(network: Network) -> List<Hop> {
 }
 
 fn heights_of(network: Network, hops: [Hop]) -> List<Size> {
-  proved require go_up(network, hops)
+  proved require are_sorted_links(network, hops)
   claim terminates
   claim never panics
   claim fall_downstream(network, result)
@@ -111,7 +111,7 @@ fn heights_of(network: Network, hops: [Hop]) -> List<Size> {
 }
 
 fn marks_for(network: Network, hops: [Hop], tops: [Size]) -> List<u64> {
-  proved require go_up(network, hops), tops.size <= points_per_pass
+  proved require are_sorted_links(network, hops), tops.size <= points_per_pass
   proved require every top in tops { top < network.junctions.size }
   claim terminates
   claim never panics
@@ -133,13 +133,13 @@ fn covers(upper: u64, lower: u64) -> Bool { (upper & lower) == lower }
 pub spec fn Chart.is_of(self, network: Network) -> Bool {
   (every top in @tops { top < network.junctions.size })
     and (@marks.is_empty()
-      or (go_up(network, @hops)
+      or (are_sorted_links(network, @hops)
         and fall_downstream(network, @heights)
         and are_carried_up(network, @marks)))
 }
 
 // Whether these are the links, in falling order of the rank at their downstream ends.
-spec fn go_up(network: Network, hops: [Hop]) -> Bool {
+spec fn are_sorted_links(network: Network, hops: [Hop]) -> Bool {
   (every link in network.links { hops.has(Hop { from: link.from, to: link.to }) })
     and (every hop in hops {
       hop.from < network.junctions.size

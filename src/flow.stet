@@ -4,6 +4,9 @@
 // Every reach flows from a junction of lower rank to one of higher rank, so water can't come back
 // to where it was. A new reach that already fits the ranks needs no search at all, and
 // ranking.stet makes room for one that doesn't.
+//
+// In every module, "above" and "up" mean upstream. So a junction that's above another has the
+// lower rank.
 import ./terms { Length, Name }
 
 // A reach, with its junctions given by number.
@@ -46,6 +49,6 @@ pub spec fn only_ranks_differ(before: [Junction], after: [Junction]) -> Bool {
   }
 }
 
-// Returns the rank that's some steps of `gap` above another. All arithmetic on ranks that could
-// overflow is here, since that's the one panic that the library's proofs don't rule out.
-pub fn rank_above(rank: Int, steps: Int, gap: Int = 1) -> Int { rank + steps * gap }
+// Returns a rank plus some steps of `gap`. All arithmetic on ranks that could overflow is here,
+// since that's the one panic that the library's proofs don't rule out.
+pub fn shift_rank(rank: Int, steps: Int, gap: Int = 1) -> Int { rank + steps * gap }

@@ -127,7 +127,7 @@ pub fn Choice.is_settled(self) -> Bool { @to_open.is_empty() and @to_shade.is_em
 // top.
 fn Choice.open_next(edit self, network: Network, placements: [Placements], survey: Survey) {
   proved require fit(network, placements),
-    survey.is_true(network),
+    survey.has_right_places(network),
     @is_sound(network, placements, survey)
   proved require @to_open.last() is some(at)
     and (@open.has(at)
@@ -145,7 +145,8 @@ fn Choice.open_next(edit self, network: Network, placements: [Placements], surve
   inflows = network.junctions[at].inflows
   for count, link in inflows {
     invariant @open.has(at) and @open.size > old @open.size and @shaded.size == old @shaded.size
-    invariant @is_orderly(network, placements, survey) and @keeps_shade_real(network, old self)
+    invariant @is_sound_mid_step(network, placements, survey)
+      and @keeps_shade_real(network, old self)
     invariant every n, other in network.links {
       other.to == at or @has_followed(network, placements, survey, n)
     }
@@ -153,13 +154,13 @@ fn Choice.open_next(edit self, network: Network, placements: [Placements], surve
     invariant every n in inflows[..count] { @has_followed(network, placements, survey, n) }
     invariant every item in @exposed { not inflows[count..].has(item.link) }
 
-    @go_up(network, placements, survey, link, foot)
+    @expose_or_open(network, placements, survey, link, foot)
   }
 }
 
 // Exposes a link's lowest gauge, or opens its top. `foot` is its downstream end, which needn't be
 // done if it has no gauge.
-fn Choice.go_up(
+fn Choice.expose_or_open(
   edit self,
   network: Network,
   placements: [Placements],
@@ -168,15 +169,15 @@ fn Choice.go_up(
   foot: read Place?,
 ) {
   proved require fit(network, placements),
-    survey.is_true(network),
-    @is_orderly(network, placements, survey)
+    survey.has_right_places(network),
+    @is_sound_mid_step(network, placements, survey)
   proved require link < network.links.size, @open.has(network.links[link].to)
   proved require foot is not none or first_from(placements[link], 0) is none
   proved require survey.done.get(network.links[link].to) == foot,
     every item in @exposed { item.link != link }
   claim terminates
   claim never panics
-  claim @is_orderly(network, placements, survey),
+  claim @is_sound_mid_step(network, placements, survey),
     identical(@open, old @open),
     identical(@shaded, old @shaded)
   claim every n in 0..network.links.size {
@@ -216,7 +217,7 @@ fn Choice.shade_next(
   placements: ProofOnly<[Placements]>,
   survey: Survey,
 ) {
-  proved require survey.is_true(network),
+  proved require survey.has_right_places(network),
     @is_sound(network, placements, survey),
     not @to_shade.is_empty()
   claim terminates

@@ -1,6 +1,6 @@
 // A network of named reaches, in which water never flows in a circle.
 import ./drainage { is_route }
-import ./flow { Junction, Link, is_ranked, is_wired, rank_above }
+import ./flow { Junction, Link, is_ranked, is_wired, shift_rank }
 import ./ranking
 import ./terms { Address, BadAddress, BadMouth, DeadEnd, Distance, Name, Reach, ReachRefusal }
 
@@ -119,11 +119,11 @@ pub fn Network.add(edit self, reach: Reach) {
       (from, to)
     }
     (some(from), none) => {
-      rank = rank_above(@junctions[from].rank, 1)
+      rank = shift_rank(@junctions[from].rank, 1)
       (from, add_junction(edit @junctions, edit @junction_numbers, reach.to, rank))
     }
     (none, some(to)) => {
-      rank = rank_above(@junctions[to].rank, -1)
+      rank = shift_rank(@junctions[to].rank, -1)
       (add_junction(edit @junctions, edit @junction_numbers, reach.from, rank), to)
     }
     (none, none) => (

@@ -1,6 +1,6 @@
 // Moves junctions in rank to make room for a new reach, or finds the circle that it would close.
 //
-// One walk goes downstream from the reach's lower end, and another upstream from its upper end.
+// One walk goes downstream from the reach's foot, and another upstream from its top.
 // They take turns, and stop as soon as they've passed each other with room to spare, as in Alpern
 // and others' two-way search. With one walk alone, each new reach could move the whole river.
 import ./drainage { is_route }
@@ -10,8 +10,8 @@ import ./walk { Walk }
 // The links that already carry water from a new reach's downstream end back to its upstream end.
 pub data WayBack { route: List<Link> }
 
-// Puts `to` above `from` in rank, and moves the junctions that have to make way. If water from `to`
-// reaches `from`, it fails and changes nothing.
+// Gives `to` a higher rank than `from`, and moves the junctions that have to make way. If water
+// from `to` reaches `from`, it fails and changes nothing.
 pub fn make_room(edit junctions: List<Junction>, links: [Link], from: Size, to: Size) {
   proved require from < junctions.size, to < junctions.size
   proved require is_wired(junctions, links), is_ranked(junctions, links)
@@ -37,7 +37,7 @@ fn walk_apart(junctions: [Junction], links: [Link], edit down: Walk, edit up: Wa
   proved require down.way == :down, down.is_sound(junctions, links), down.passed.is_empty()
   proved require up.way == :up, up.is_sound(junctions, links), up.passed.is_empty()
   claim terminates
-  claim never panics except [flow.rank_above]
+  claim never panics except [flow.shift_rank]
   claim down.way == :down, down.start == old down.start, up.way == :up, up.start == old up.start
   claim if fails WayBack { route } { is_route(links, route, down.start, up.start) }
   claim if succeeds {

@@ -63,7 +63,7 @@ pub fn Index.new() -> Index {
 // refusal changes nothing.
 pub fn Index.add_reach(edit self, reach: Reach) {
   claim terminates
-  claim never panics except [flow.rank_above]
+  claim never panics except [flow.shift_rank]
   claim succeeds == (old @network).can_add(reach)
   claim if fails refusal { (old @network).has_grounds(reach, refusal) }
   claim if fails { identical(self, old self) }

@@ -135,7 +135,7 @@ fn distances(
 
   var best = Map<Size, Distance>(), pending = Heap<Pending>()
   if not is_within(base, within) {
-    proof settled_is_shortest(network.links, best, start, base, within)
+    proof relaxed_is_shortest(network.links, best, start, base, within)
     return best
   }
 
@@ -148,7 +148,7 @@ fn distances(
     invariant best.get(start) is some(known) and known <= base
     invariant every link in network.links {
       if best.get(link.to) is some(distance) {
-        is_settled(link, distance, best, within)
+        is_relaxed(link, distance, best, within)
           or pending.items().has(Pending { junction: link.to, distance })
       }
     }
@@ -173,7 +173,7 @@ fn distances(
   }
 
   proof pigeonhole(expanded, at => at, best.keys())
-  proof settled_is_shortest(network.links, best, start, base, within)
+  proof relaxed_is_shortest(network.links, best, start, base, within)
   best
 }
 
@@ -195,7 +195,7 @@ fn expand(
   claim never panics
   claim is_heap(pending.items(), is_nearer), is_queue(pending.items(), best)
   claim every link in network.links {
-    if link.to == next.junction { is_settled(link, next.distance, best, within) }
+    if link.to == next.junction { is_relaxed(link, next.distance, best, within) }
   }
 
   claim every at, distance in old best { best.get(at) is some(known) and known <= distance }
@@ -217,7 +217,7 @@ fn expand(
 
   for done, inflow in network.junctions[next.junction].inflows {
     invariant every n in network.junctions[next.junction].inflows[..done] {
-      is_settled(network.links[n], next.distance, best, within)
+      is_relaxed(network.links[n], next.distance, best, within)
     }
 
     link = network.links[inflow]

@@ -33,7 +33,7 @@ data Descent { outflows: Size = 0, inflows: Size = 0 }
 
 data Ranked { junction: Size, rank: Int }
 
-fn is_further_down(a: Ranked, b: Ranked) -> Bool { a.rank > b.rank }
+fn has_higher_rank(a: Ranked, b: Ranked) -> Bool { a.rank > b.rank }
 
 // What a survey is of. The point is on the link `outlet`, whose top is `base` from it.
 pub data Scope { outlet: Size, base: Distance, within: Distance? }
@@ -162,7 +162,7 @@ fn Survey.widen(edit self, network: Network, chart: Chart) {
   @from_near = trail
 }
 
-// Takes a turn towards finishing the waiting junction that's furthest down in rank.
+// Takes a turn towards finishing the waiting junction that has the highest rank.
 fn Survey.climb(edit self, network: Network) {
   proved require @is_sound(network), not @is_complete()
   claim terminates
@@ -171,12 +171,12 @@ fn Survey.climb(edit self, network: Network) {
 
   next = @by_rank.peek() else panic("each waiting junction is queued by rank")
   if not @waiting.has(next.junction) {
-    @by_rank.pop(is_further_down)
+    @by_rank.pop(has_higher_rank)
   } else if @climbed < network.junctions[next.junction].inflows.size {
     @climbed += 1
   } else {
     @climbed = 0
-    proof lowest_is_clear(network, self, next.junction)
+    proof highest_ranked_is_clear(network, self, next.junction)
     @finish(network, next.junction)
   }
 }
@@ -194,7 +194,7 @@ fn Survey.descend(edit self, network: Network, chart: Chart, edit trail: List<Si
       and @climbed == old @climbed)
 
   at = trail.last() else return
-  if @is_settled(network, chart, at) {
+  if @is_done_or_strays(network, chart, at) {
     _ = trail.pop()
     return
   }
@@ -202,7 +202,7 @@ fn Survey.descend(edit self, network: Network, chart: Chart, edit trail: List<Si
   junction = network.junctions[at]
   spent = @spent_on(at)
   if junction.outflows.get(spent.outflows) is some(n)
-      and not @is_settled(network, chart, network.links[n].to) {
+      and not @is_done_or_strays(network, chart, network.links[n].to) {
     trail.push(network.links[n].to)
   } else if spent.outflows < junction.outflows.size {
     @descended[at] = Descent { ..spent, outflows: spent.outflows + 1 }
@@ -217,7 +217,7 @@ fn Survey.spent_on(self, at: Size) -> Descent { @descended.get(at) else Descent 
 
 // Whether a junction is done, or is known to stray. One that led to the point would be waiting once
 // all below it was done, and until then would be above one that's waiting.
-fn Survey.is_settled(self, network: Network, chart: Chart, at: Size) -> Bool {
+fn Survey.is_done_or_strays(self, network: Network, chart: Chart, at: Size) -> Bool {
   proved require @is_sound(network), chart.is_of(network), at < network.junctions.size
   claim terminates
   claim never panics
@@ -232,10 +232,10 @@ fn Survey.is_settled(self, network: Network, chart: Chart, at: Size) -> Bool {
   if @done.has(at) { return true }
   if @waiting.has(at) { return false }
 
-  proof is_above_waiting(network, self, at)
+  proof is_ranked_among_waiting(network, self, at)
   proof is_waiting_if_clear(network, self, at)
-  lowest = @by_rank.peek() else return true
-  network.junctions[at].rank > lowest.rank
+  highest = @by_rank.peek() else return true
+  network.junctions[at].rank > highest.rank
     or chart.rules_out(proof_only(network), at, network.links[@scope.outlet].from)
     or @spent_on(at).outflows >= network.junctions[at].outflows.size
 }
@@ -269,13 +269,13 @@ fn Survey.finish(edit self, network: Network, at: Size) {
   distance = @mark_done(network, at)
   inflows = network.junctions[at].inflows
   for count, inflow in inflows {
-    invariant @is_orderly(network) and @extends(old self) and @done.size > old @done.size
+    invariant @is_sound_mid_step(network) and @extends(old self) and @done.size > old @done.size
     invariant @done.get(at)?.distance == distance and @has_started(network)
     invariant every n, link in network.links { link.to == at or @has_followed(n, link) }
     invariant every n in inflows[..count] { @has_followed(n, network.links[n]) }
     invariant every n in inflows[count..] { not @lists_way(n) }
 
-    @go_up(network, inflow, distance)
+    @follow(network, inflow, distance)
   }
 }
 
@@ -283,7 +283,10 @@ fn Survey.mark_done(edit self, network: Network, at: Size) -> Distance {
   proved require @is_sound(network), @waiting.has(at), @is_clear_below(network, at)
   claim terminates
   claim never panics
-  claim @is_orderly(network), @has_started(network), @extends(old self), @done.size > old @done.size
+  claim @is_sound_mid_step(network),
+    @has_started(network),
+    @extends(old self),
+    @done.size > old @done.size
   claim @done.get(at)?.distance == result
   claim every n, link in network.links {
     if link.to == at {
@@ -321,13 +324,13 @@ fn Survey.share_at(self, network: Network, at: Size) -> Share {
 }
 
 // Goes up a link, whose downstream end is done and is at `distance`.
-fn Survey.go_up(edit self, network: Network, inflow: Size, distance: Distance) {
-  proved require @is_orderly(network), @has_started(network), not @lists_way(inflow)
+fn Survey.follow(edit self, network: Network, inflow: Size, distance: Distance) {
+  proved require @is_sound_mid_step(network), @has_started(network), not @lists_way(inflow)
   proved require inflow < network.links.size, not @done.has(network.links[inflow].from)
   proved require @done.get(network.links[inflow].to)?.distance == distance
   claim terminates
   claim never panics
-  claim @is_orderly(network),
+  claim @is_sound_mid_step(network),
     @has_started(network),
     @scope == old @scope,
     identical(@done, old @done)
@@ -346,11 +349,11 @@ fn Survey.go_up(edit self, network: Network, inflow: Size, distance: Distance) {
 }
 
 fn Survey.arrive(edit self, network: Network, at: Size, distance: Distance) {
-  proved require @is_orderly(network), at < network.junctions.size, not @done.has(at)
+  proved require @is_sound_mid_step(network), at < network.junctions.size, not @done.has(at)
   proved require @scope.has_way(network, at, distance)
   claim terminates
   claim never panics
-  claim @is_orderly(network), @scope == old @scope, identical(@done, old @done)
+  claim @is_sound_mid_step(network), @scope == old @scope, identical(@done, old @done)
   claim @waiting.get(at) is some(known)
     and known.distance <= distance
     and if (old @waiting).get(at) is some(before) {
@@ -367,20 +370,23 @@ fn Survey.arrive(edit self, network: Network, at: Size, distance: Distance) {
     known.distance = min(known.distance, distance)
   } else {
     @waiting[at] = Waiting { distance }
-    @by_rank.push(Ranked { junction: at, rank: network.junctions[at].rank }, is_further_down)
+    @by_rank.push(Ranked { junction: at, rank: network.junctions[at].rank }, has_higher_rank)
   }
 
   if is_within(distance, @scope.within) { _ = @near.add(at) }
 }
 
+// What holds between calls. While `finish` goes up a junction's links, some of them haven't been
+// followed yet, and only `is_sound_mid_step` holds.
 pub spec fn Survey.is_sound(self, network: Network) -> Bool {
-  @is_orderly(network)
+  @is_sound_mid_step(network)
     and @has_started(network)
     and every n, link in network.links { @has_followed(n, link) }
 }
 
-// Whether the survey has found all that it should of the junctions that are done. A sound one has.
-pub spec fn Survey.is_true(self, network: Network) -> Bool {
+// Whether each junction that's done has a real distance, its share and all its ways. This follows
+// from `is_sound`, and is all that code needs if it only reads `done`.
+pub spec fn Survey.has_right_places(self, network: Network) -> Bool {
   @scope.is_in(network)
     and (every at, place in @done {
       at < network.junctions.size

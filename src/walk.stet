@@ -1,6 +1,6 @@
 // A walk from one junction, downstream or upstream, that passes junctions in order of rank.
 import ./drainage { is_route }
-import ./flow { Junction, Link, is_ranked, is_wired, only_ranks_differ, rank_above }
+import ./flow { Junction, Link, is_ranked, is_wired, only_ranks_differ, shift_rank }
 
 pub type Way = down | up
 
@@ -121,7 +121,7 @@ fn queue_beyond(
 // move them all again. So, as in Dietz and Sleator's order maintenance, n junctions need room to
 // stand n + 1 ranks apart.
 pub fn Walk.furthest_pivot(self, next: Pending) -> Int {
-  @way.key(rank_above(rank_above(next.key, -1), -@passed.size, gap: @passed.size + 1))
+  @way.key(shift_rank(shift_rank(next.key, -1), -@passed.size, gap: @passed.size + 1))
 }
 
 pub spec fn Walk.has_room_past(self, pivot: Int) -> Bool {
@@ -160,7 +160,7 @@ fn spread(edit junctions: List<Junction>, way: Way, passed: [Size], base: Int) {
 
   gap = passed.size + 1
   for place, at in passed {
-    key = max(way.key(junctions[at].rank), rank_above(base, place + 1, gap))
+    key = max(way.key(junctions[at].rank), shift_rank(base, place + 1, gap))
     junctions[at].rank = way.key(key)
   }
 }

@@ -120,8 +120,8 @@ pub proof fn routes_fit(network: Network, link: Link) {
   }
 }
 
-// The total length of the links that start at this rank or further down.
-spec fn length_below(junctions: [Junction], links: [Link], rank: Int) -> Span {
+// The total length of the links that start at this rank or a higher one.
+spec fn length_from_rank(junctions: [Junction], links: [Link], rank: Int) -> Span {
   claim 0 <= result <= links.sum(link => link.length)
 
   links.sum(link => if junctions.get(link.from) is some(top) and top.rank >= rank {
@@ -133,8 +133,8 @@ spec fn length_below(junctions: [Junction], links: [Link], rank: Int) -> Span {
 
 proof fn link_is_counted(junctions: [Junction], links: [Link], link: Link) {
   require is_ranked(junctions, links), links.has(link)
-  claim link.length + length_below(junctions, links, junctions[link.to].rank)
-    <= length_below(junctions, links, junctions[link.from].rank)
+  claim link.length + length_from_rank(junctions, links, junctions[link.to].rank)
+    <= length_from_rank(junctions, links, junctions[link.from].rank)
 }
 
 // Ranks rise along a route, so it uses no link twice.
@@ -142,15 +142,15 @@ proof fn route_is_counted(network: Network, from: Size, to: Size, length: Span) 
   require from < network.junctions.size, to < network.junctions.size
   claim if has_route(network.links, from, to, length) {
     0 <= length
-      and length + length_below(network.junctions, network.links, network.junctions[to].rank)
-        <= length_below(network.junctions, network.links, network.junctions[from].rank)
+      and length + length_from_rank(network.junctions, network.links, network.junctions[to].rank)
+        <= length_from_rank(network.junctions, network.links, network.junctions[from].rank)
   }
 
   prove every route: Route {
     if is_route(network.links, route.links, from, to) {
       route_length(route.links)
-          + length_below(network.junctions, network.links, network.junctions[to].rank)
-        <= length_below(network.junctions, network.links, network.junctions[from].rank)
+          + length_from_rank(network.junctions, network.links, network.junctions[to].rank)
+        <= length_from_rank(network.junctions, network.links, network.junctions[from].rank)
     }
   } by {
     links_are_counted(network.junctions, network.links, route.links, from, to)
@@ -168,11 +168,11 @@ proof fn links_are_counted(
     is_route(links, route, from, to),
     from < junctions.size,
     to < junctions.size
-  claim route_length(route) + length_below(junctions, links, junctions[to].rank)
-    <= length_below(junctions, links, junctions[from].rank)
+  claim route_length(route) + length_from_rank(junctions, links, junctions[to].rank)
+    <= length_from_rank(junctions, links, junctions[from].rank)
 
   if not route.is_empty() {
-    // The first link counts below `from`, and not below the rest of the route's start.
+    // The first link counts from the rank of `from`, and not from that of the rest of the route.
     link_is_counted(junctions, links, route[0])
     links_are_counted(junctions, links, route[1..], route[0].to, to)
   }

@@ -16,11 +16,12 @@ pub spec fn Choice.is_sound(
   placements: [Placements],
   survey: Survey,
 ) -> Bool {
-  @is_orderly(network, placements, survey)
+  @is_sound_mid_step(network, placements, survey)
     and every n in 0..network.links.size { @has_followed(network, placements, survey, n) }
 }
 
-spec fn Choice.is_orderly(
+// What still holds while `open_next` goes up a junction's links, and has some left to follow.
+spec fn Choice.is_sound_mid_step(
   self,
   network: Network,
   placements: [Placements],
@@ -107,7 +108,7 @@ spec fn Choice.ends_with(
   survey: Survey,
   chosen: [Exposed],
 ) -> Bool {
-  survey.is_true(network)
+  survey.has_right_places(network)
     and @is_sound(network, placements, survey)
     and @is_shade_real(network)
     and @to_open.is_empty()
@@ -152,7 +153,7 @@ proof fn shades_route(
   from: Size,
   to: Size,
 ) {
-  require survey.is_true(network),
+  require survey.has_right_places(network),
     choice.is_sound(network, placements, survey),
     choice.to_shade.is_empty()
   require is_route(network.links, route, from, to), choice.shaded.has(from)

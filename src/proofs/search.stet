@@ -2,7 +2,7 @@
 part of search
 
 // Whether going up a link, whose downstream end is at `distance`, can't improve on what's known.
-spec fn is_settled(
+spec fn is_relaxed(
   link: Link,
   distance: Span,
   best: Map<Size, Distance>,
@@ -12,7 +12,7 @@ spec fn is_settled(
     or (best.get(link.from) is some(known) and known <= distance + link.length)
 }
 
-spec fn all_settled(
+spec fn all_relaxed(
   links: [Link],
   best: Map<Size, Distance>,
   start: Size,
@@ -21,18 +21,18 @@ spec fn all_settled(
 ) -> Bool {
   (is_beyond(base, within) or (best.get(start) is some(known) and known <= base))
     and every link in links {
-      if best.get(link.to) is some(distance) { is_settled(link, distance, best, within) }
+      if best.get(link.to) is some(distance) { is_relaxed(link, distance, best, within) }
     }
 }
 
-proof fn settled_is_shortest(
+proof fn relaxed_is_shortest(
   links: [Link],
   best: Map<Size, Distance>,
   start: Size,
   base: Distance,
   within: Distance?,
 ) {
-  require all_settled(links, best, start, base, within)
+  require all_relaxed(links, best, start, base, within)
   claim are_shortest(links, best, start, base, within)
 
   prove every at: Size {
@@ -56,7 +56,7 @@ proof fn route_is_matched(
   at: Size,
   route: [Link],
 ) {
-  require all_settled(links, best, start, base, within)
+  require all_relaxed(links, best, start, base, within)
   claim if is_route(links, route, at, start) and not is_beyond(base + route_length(route), within) {
     best.get(at) is some(known) and known <= base + route_length(route)
   }

@@ -1,7 +1,8 @@
 // What holds between the steps of a survey, and the lemmas behind its claims.
 part of survey
 
-spec fn Survey.is_orderly(self, network: Network) -> Bool {
+// Whether all that the survey has recorded is right, though it may have links left to follow.
+spec fn Survey.is_sound_mid_step(self, network: Network) -> Bool {
   @scope.is_in(network)
     and (every at, place in @done {
       at < network.junctions.size
@@ -32,7 +33,7 @@ spec fn Survey.is_orderly(self, network: Network) -> Bool {
         }
       }
     })
-    and is_heap(@by_rank.items(), is_further_down)
+    and is_heap(@by_rank.items(), has_higher_rank)
     and every item in @by_rank.items() {
       item.junction < network.junctions.size and item.rank == network.junctions[item.junction].rank
     }
@@ -107,9 +108,8 @@ proof fn route_is_met(network: Network, survey: Survey, at: Size, route: [Link])
   }
 }
 
-// A junction that leads to the point is done, or is no further down in rank than one that's
-// waiting.
-proof fn is_above_waiting(network: Network, survey: Survey, at: Size) {
+// A junction that leads to the point is done, or has no higher a rank than one that's waiting.
+proof fn is_ranked_among_waiting(network: Network, survey: Survey, at: Size) {
   require survey.is_sound(network), at < network.junctions.size, not survey.done.has(at)
   claim if leads(network.links, at, survey.scope.top(network)) {
     any other, _ in survey.waiting { network.junctions[other].rank >= network.junctions[at].rank }
@@ -147,8 +147,8 @@ proof fn is_waiting_if_clear(network: Network, survey: Survey, at: Size) {
   }
 }
 
-// Ranks rise downstream, so nothing is left below the waiting junction that's furthest down.
-proof fn lowest_is_clear(network: Network, survey: Survey, at: Size) {
+// Ranks rise downstream, so nothing is left below the waiting junction of the highest rank.
+proof fn highest_ranked_is_clear(network: Network, survey: Survey, at: Size) {
   require survey.is_sound(network), survey.waiting.has(at)
   require every other, _ in survey.waiting {
     network.junctions[other].rank <= network.junctions[at].rank
