@@ -4,8 +4,8 @@ import csv
 import io
 import system
 import ./numbers { GivenDistance }
-import ./river { Address, Distance, Index, Name }
-import ./tables
+import ./river { Address, BadAddress, Index, Name }
+import ./tables { found_cells, found_columns, inflow_cells, inflow_columns }
 
 // Finds the gauges that are upstream of a point in a river network.
 data Options {
@@ -46,31 +46,7 @@ data Batch {
 
 Batch is cli.Cli
 
-// The two things that can be asked about a point.
-type Question = upstream | inflow
-
-fn Question.columns(self) -> List<Text> {
-  match self {
-    :upstream => tables.found_columns
-    :inflow => tables.inflow_columns
-  }
-}
-
-// Passes the cells of each row of the answer to `write`.
-fn Question.answer(
-  self,
-  index: Index,
-  point: Address,
-  within: Distance?,
-  write: fn(take List<Text>),
-) {
-  match self {
-    :upstream => for item in index.upstream(point, within) { write(tables.found_cells(item)) }
-    :inflow => for item in index.inflow(point, within) { write(tables.inflow_cells(item)) }
-  }
-}
-
-// The index refused a file or a query. Each message is printed on a line of its own.
+// The index refused a file. Each message is printed on a line of its own.
 data Refused { messages: List<Text> }
 
 fn load(options: Options) -> Index {
@@ -98,70 +74,66 @@ fn read_table<T: Owned>(file: cli.File, parse: fn(Str) -> T fails tables.BadTabl
   parse(text) catch e { fail Refused { messages: ["{file.text()}: {e}"] } }
 }
 
-fn print_answer(index: Index, question: Question, point: Address, within: Distance?) {
-  var writer = csv.Writer.for_programs(',', line_ending: :lf)
-  writer.write_row(question.columns())
-  question.answer(index, point, within, cells => writer.write_row(cells)) catch e {
-    fail Refused { messages: ["{e}"] }
-  }
-
-  io.with_stdout(add => add(writer.take_text()))
-}
-
-fn print_batch(index: Index, question: Question, file: cli.File) {
-  rows = read_table(file, text => tables.read_queries(index, text))
+// Prints a table as CSV. `fill` gets a function that prints one answer, with a row for each item.
+// If the answer has a label, that's the first cell of each row.
+fn print_table<Item, E>(
+  columns: [Text],
+  cells_of: fn(Item) -> List<Text>,
+  fill: fn(fn(Name?, [Item]) fails io.Error) fails E | io.Error,
+) {
   var writer = csv.Writer.for_programs(',', line_ending: :lf)
   io.with_stdout(add => {
-    writer.write_row(["query"] + question.columns())
+    writer.write_row(columns)
     add(writer.take_text())
-    match question {
-      :upstream => for row in rows {
-        found = index.upstream(row.query.point, row.query.within) catch _ {
-          panic("its point was checked")
-        }
-
-        for item in found {
-          writer.write_row([Text(row.label)] + tables.found_cells(item))
-        }
-
-        add(writer.take_text())
+    fill((label, items) => {
+      for item in items {
+        cells = cells_of(item)
+        writer.write_row(if label is some(name) { [Text(name)] + cells } else { cells })
       }
-      :inflow => index.inflows(rows.map(row => (row.query.point, row.query.within)), (n, found) => {
-        for item in found {
-          writer.write_row([Text(rows[n].label)] + tables.inflow_cells(item))
-        }
 
-        add(writer.take_text())
-      }) catch river.BadAddress(_) {
-        panic("their points were checked")
-      }
-    }
-  })
-}
-
-fn print_balance(index: Index, within: Distance?) {
-  var writer = csv.Writer.for_programs(',', line_ending: :lf)
-  io.with_stdout(add => {
-    writer.write_row(["query"] + tables.inflow_columns)
-    add(writer.take_text())
-    index.balances(within, (name, found) => {
-      for item in found { writer.write_row([Text(name)] + tables.inflow_cells(item)) }
       add(writer.take_text())
     })
   })
 }
 
+fn print_batch(index: Index, file: cli.File, batch: Batch) {
+  rows = read_table(file, text => tables.read_queries(index, text))
+  if batch.inflow {
+    queries = rows.map(row => (row.query.point, row.query.within))
+    print_table(["query"] + inflow_columns, inflow_cells, print => {
+      index.inflows(queries, (n, found) => print(rows[n].label, found))
+    })
+  } else {
+    print_table(["query"] + found_columns, found_cells, print => {
+      for row in rows {
+        print(row.label, index.upstream(row.query.point, row.query.within))
+      }
+    })
+  }
+}
+
+// A point is checked before the header is printed, so a refusal prints nothing.
 fn run(options: Options) {
   index = load(options)
   match options.command {
-    :upstream(reach, offset, limit) =>
-      print_answer(index, :upstream, Address { reach, offset: offset.value }, limit.within?.value)
-    :inflow(reach, offset, limit) =>
-      print_answer(index, :inflow, Address { reach, offset: offset.value }, limit.within?.value)
-    :batch(queries, batch) =>
-      print_batch(index, if batch.inflow { :inflow } else { :upstream }, queries)
-    :balance(limit) => print_balance(index, limit.within?.value)
+    :upstream(reach, offset, limit) => {
+      found = index.upstream(Address { reach, offset: offset.value }, limit.within?.value)
+      print_table(found_columns, found_cells, print => print(none, found))
+    }
+    :inflow(reach, offset, limit) => {
+      found = index.inflow(Address { reach, offset: offset.value }, limit.within?.value)
+      print_table(inflow_columns, inflow_cells, print => print(none, found))
+    }
+    :batch(file, batch) => print_batch(index, file, batch)
+    :balance(limit) => print_table(["query"] + inflow_columns, inflow_cells, print => {
+      index.balances(limit.within?.value, (name, found) => print(name, found))
+    })
   }
+}
+
+fn report_refusal(messages: [Text]) -> u8 {
+  for message in messages { Log.line("river: {system.unquoted_line(message)}") }
+  1
 }
 
 fn read_options() -> Options {
@@ -181,10 +153,8 @@ fn main() -> u8 {
   options = read_options() catch e { return cli.report(e) }
   run(options) catch failure {
     return match failure {
-      Refused(refused) => {
-        for message in refused.messages { Log.line("river: {system.unquoted_line(message)}") }
-        1
-      }
+      Refused(refused) => report_refusal(refused.messages)
+      BadAddress(fault) => report_refusal(["{fault}"])
       io.Error(e) => io.report(2, "river: {system.unquoted_line(e.unquoted())}")
     }
   }

@@ -59,6 +59,16 @@ test "batch answers its queries in order, and a blank limit is no limit" with sc
   })
 }
 
+test "a label is printed as it was given, and only quoted if CSV needs that" with scenarios {
+  with_tool(() => {
+    label = each(`\.`, "=1+1", `"a,b"`)
+    write_queries("{label},mouth,0,3")
+    expect run_command("{both_files} batch q.csv") == CommandResult {
+      stdout: "query,gauge,reach,offset,distance\n{label},bridge,mouth,2.5,2.5\n",
+    }
+  })
+}
+
 test "batch prints nothing if a query is bad, or the limits' column is misspelled" with scenarios {
   with_tool(() => {
     scenarios.write_file("q.csv", "query,reach,offset,within\na,mouth,0,\nb,nile,0,\n")
