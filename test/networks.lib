@@ -1,4 +1,4 @@
-# What balances.sh, sections.sh and outages.sh share. They run `balance` on each network as listed,
+# What the scripts on `balance` share. They run it on each network as listed,
 # reversed and shuffled. A run takes a second or so, and one that was quadratic would take minutes.
 export LC_ALL=C
 
