@@ -57,6 +57,18 @@ expect_answer() { river "$@" > out || { echo "failed or crawled: $*" >&2; exit 1
 # Takes the command's arguments, and reads the rows that it should print below its header.
 expect_rows() { cat > expected; expect_answer "$@"; tail -n +2 out | cmp expected - >&2; }
 
+# The same, but the file `expected` has the whole answer.
+expect_output() { expect_answer "$@"; cmp expected out; }
+
+# Takes the command's arguments. It has to exit with 1 and print no answers, and its complaints go to
+# the file `error`.
+expect_refusal() {
+  code=0
+  river "$@" > out 2> error || code=$?
+  test "$code" = 1
+  test ! -s out
+}
+
 in_balance_order() { sort -t, -k1,1 -k5,5n -k2,2; }
 
 # Takes the options for `balance`, and reads its rows in any order. It has to print them with the

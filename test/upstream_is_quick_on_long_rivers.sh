@@ -1,79 +1,52 @@
 #!/bin/sh
-# Runs the built program on large networks. Each run takes about a second, and would take many
+# Runs `upstream` and `batch` on long rivers. Each run takes about a second, and would take many
 # minutes if loading or querying were quadratic.
 set -eu
+. "$(dirname "$0")/networks.lib"
 
 n=100000
-river() { timeout 60 "$PROGRAM" --reaches reaches.csv --gauges gauges.csv "$@"; }
+seconds=60
 
-# Prints a chain of n braids. Each has a direct channel of length 3, and a shorter one of two
-# reaches. The first argument is the stride by which the rows are scrambled.
-braids() {
-  awk -v n=$n -v stride="$1" 'BEGIN {
-    print "reach,from,to,length"
-    for (k = 0; k < 3 * n; k++) {
-      row = (k * stride) % (3 * n); i = row % n
-      if (row < n) print "main" i ",j" (i + 1) ",j" i ",3"
-      else if (row < 2 * n) print "upper" i ",j" (i + 1) ",side" i ",1"
-      else print "lower" i ",side" i ",j" i ",1"
-    }
-    print "mouth,j0,sea,1"
-  }'
+# Each braid has a direct channel of length 3, and a shorter one of two reaches.
+echo "a chain of braids"
+network $n 'print "gauge,reach,offset,distance"
+for (i = 0; i < n; i++) {
+  reach("main" i, "j" (i + 1), "j" i, 3); gauge("g" i, "main" i, 1)
+  print "g" i, "main" i, 1, 2 * i + 2
 }
-
-awk -v n=$n 'BEGIN {
-  print "gauge,reach,offset" > "gauges.csv"
-  print "gauge,reach,offset,distance" > "expected"
-  for (i = 0; i < n; i++) {
-    print "g" i ",main" i ",1" > "gauges.csv"
-    print "g" i ",main" i ",1," (2 * i + 2) > "expected"
-  }
-}'
+for (i = 0; i < n; i++) reach("upper" i, "j" (i + 1), "side" i, 1)
+for (i = 0; i < n; i++) reach("lower" i, "side" i, "j" i, 1)' > expected
 for stride in 1 $((3 * n - 1)) 104729; do
-  braids $stride > reaches.csv
-  river upstream mouth 0 > out
-  cmp expected out
+  reorder strided $stride
+  echo mouth,j0,sea,1 >> reaches.csv
+  expect_output upstream mouth 0
 done
 
-# A query with a limit pays only for what's within it.
-awk -v n=$n 'BEGIN {
+echo "a query with a limit pays only for what's within it"
+awk -v n=$n -v OFS=, 'BEGIN {
   print "query,reach,offset,within" > "queries.csv"
-  print "query,gauge,reach,offset,distance" > "expected"
+  print "query,gauge,reach,offset,distance"
   for (i = 1; i < n; i++) {
-    print "q" i ",upper" (i - 1) ",0,3" > "queries.csv"
-    print "q" i ",g" i ",main" i ",1,2" > "expected"
+    print "q" i, "upper" (i - 1), 0, 3 > "queries.csv"
+    print "q" i, "g" i, "main" i, 1, 2
   }
-}'
-river batch queries.csv > out
-cmp expected out
+}' > expected
+expect_output batch queries.csv
 
-# A circle as long as the river is named in full.
-awk -v n=$n 'BEGIN {
-  print "reach,from,to,length" > "reaches.csv"
-  printf "river: reaches.csv: line %d: water would flow in a circle through pump", n + 2 > "expected"
-  for (i = 0; i < n; i++) {
-    print "r" i ",j" i ",j" (i + 1) ",1" > "reaches.csv"
-    printf " -> r%d", i > "expected"
-  }
-  print "pump,j" n ",j0,1" > "reaches.csv"
-  print "" > "expected"
-}'
-code=0
-river upstream r0 0 > out 2>&1 || code=$?
-test "$code" = 1
-cmp expected out
+echo "a circle as long as the river is named in full"
+network $n 'printf "river: reaches.csv: line %d: water would flow in a circle through pump", n + 2
+for (i = 0; i < n; i++) { reach("r" i, "j" i, "j" (i + 1), 1); printf " -> r%d", i }
+reach("pump", "j" n, "j0", 1); print ""' > expected
+expect_refusal upstream r0 0
+cmp expected error
 
-# One reach has all the gauges, which are added from the top down.
-printf 'reach,from,to,length\nr,a,b,%d\n' $n > reaches.csv
-awk -v n=$n 'BEGIN {
-  print "gauge,reach,offset" > "gauges.csv"
-  print "query,reach,offset,within" > "queries.csv"
-  print "query,gauge,reach,offset,distance" > "expected"
-  for (i = n; i > 0; i--) {
-    print "g" i ",r," i > "gauges.csv"
-    print "q" i ",r," i ",0" > "queries.csv"
-    print "q" i ",g" i ",r," i ",0" > "expected"
-  }
-}'
-river batch queries.csv > out
-cmp expected out
+echo "one reach has all the gauges, which are added from the top down"
+network $n 'reach("r", "a", "b", n)
+print "query,reach,offset,within" > "queries.csv"
+print "query,gauge,reach,offset,distance"
+for (i = n; i > 0; i--) {
+  gauge("g" i, "r", i)
+  print "q" i, "r", i, 0 > "queries.csv"
+  print "q" i, "g" i, "r", i, 0
+}' > expected
+expect_output batch queries.csv
