@@ -18,35 +18,84 @@ const gauges = """
   """
 
 const both_files = "--reaches reaches.csv --gauges gauges.csv"
+const with_mouths = "--reaches reaches.csv --gauges gauges.csv --mouths m.csv"
+const with_offline = "--reaches reaches.csv --gauges gauges.csv --offline o.csv"
+
+const upstream_header = "gauge,reach,offset,distance\n"
+const inflow_header = "gauge,reach,offset,distance,share\n"
 
 fn with_tool(scene: fn()) {
   files = [("reaches.csv", reaches), ("gauges.csv", gauges)]
   scenarios.run(main, autostart: false, files: files.map(x => (x.0, x.1.bytes)), scene)
 }
 
+// Writes a table: its first lines, and then rows that are given with spaces between them.
+fn write_table(file: Str, head: Str, rows: Str) {
+  scenarios.write_file(file, "{head}\n{rows.replace(" ", "\n")}\n")
+}
+
+fn write_reaches(rows: Str) { write_table("reaches.csv", "reach,from,to,length", rows) }
+fn write_gauges(rows: Str) { write_table("gauges.csv", "gauge,reach,offset", rows) }
+fn write_queries(rows: Str) { write_table("q.csv", "query,reach,offset,within", rows) }
+fn write_mouths(rows: Str) { write_table("m.csv", "junction", rows) }
+fn write_offline(rows: Str) { write_table("o.csv", "gauge", rows) }
+
+// These two write the rows that `with_tool` starts with, and then some more.
+fn write_more_reaches(rows: Str) { write_table("reaches.csv", reaches, rows) }
+fn write_more_gauges(rows: Str) { write_table("gauges.csv", gauges, rows) }
+
+const valley_gauges =
+  "top,upper,8 dam,upper,2 ford,brook,1 town,middle,1 pool,creek,7.5 quay,lower,1"
+
+// A river with two tributaries, on which `town` is offline.
+fn with_valley(scene: fn()) {
+  with_tool(() => {
+    write_reaches(
+      "upper,spring,fork,10 brook,bog,fork,4 middle,fork,bend,6 creek,tarn,bend,9 lower,bend,sea,5"
+    )
+    write_gauges(valley_gauges)
+    write_offline("town")
+    scene()
+  })
+}
+
 fn refused(message: Str) -> CommandResult {
   CommandResult { exit_code: 1, stderr: "river: {message}\n" }
 }
 
+// The complaint about these dead ends, each of which is a junction and a reach.
+fn unlisted(ends: [(Text, Text)]) -> CommandResult {
+  lines = ends.map(
+    ((
+      junction,
+      reach,
+    )) => "river: m.csv: junction {junction} is a dead end that isn't listed, and reach {reach} flows to it\n"
+  )
+  CommandResult { exit_code: 1, stderr: lines.join("") }
+}
+
+fn expect_repeat_refused(arguments: Str, option: Str) {
+  result = run_command(arguments)
+  expect result.exit_code == 2 and result.stdout == "" and result.stderr.contains(option)
+}
+
+// ---- `upstream` and `batch` print the gauges above a point.
+
 test "upstream prints the gauges as CSV" with scenarios {
-  header = "gauge,reach,offset,distance\n"
   with_tool(() => {
     expect run_command("{both_files} upstream mouth 0") == CommandResult {
-      stdout: header + "bridge,mouth,2.5,2.5\nweir,head,1,9\n\"mill, old\",long,6,11\n",
+      stdout: upstream_header + "bridge,mouth,2.5,2.5\nweir,head,1,9\n\"mill, old\",long,6,11\n",
     }
 
     expect run_command("{both_files} upstream mouth 3 --within 6")
-      == CommandResult { stdout: header + "weir,head,1,6\n" }
-    expect run_command("{both_files} upstream head 2") == CommandResult { stdout: header }
+      == CommandResult { stdout: upstream_header + "weir,head,1,6\n" }
+    expect run_command("{both_files} upstream head 2") == CommandResult { stdout: upstream_header }
   })
 }
 
 test "batch answers its queries in order, and a blank limit is no limit" with scenarios {
   with_tool(() => {
-    scenarios.write_file(
-      "q.csv",
-      "query,reach,offset,within\nz,mouth,0,3\ndry,head,2,\na,long,0,\n",
-    )
+    write_queries("z,mouth,0,3 dry,head,2, a,long,0,")
     expect run_command("{both_files} batch q.csv") == CommandResult {
       stdout: """
         query,gauge,reach,offset,distance
@@ -63,48 +112,20 @@ test "a label is printed as it was given, and only quoted if CSV needs that" wit
   with_tool(() => {
     label = each(`\.`, "=1+1", `"a,b"`)
     write_queries("{label},mouth,0,3")
-    expect run_command("{both_files} batch q.csv") == CommandResult {
-      stdout: "query,gauge,reach,offset,distance\n{label},bridge,mouth,2.5,2.5\n",
-    }
-  })
-}
-
-test "batch prints nothing if a query is bad, or the limits' column is misspelled" with scenarios {
-  with_tool(() => {
-    scenarios.write_file("q.csv", "query,reach,offset,within\na,mouth,0,\nb,nile,0,\n")
     expect run_command("{both_files} batch q.csv")
-      == refused("q.csv: line 3: there's no reach named nile")
-    scenarios.write_file("q.csv", "query,reach,offset,withn\na,mouth,0,1\n")
-    expect run_command("{both_files} batch q.csv")
-      == refused("q.csv: line 1: the header has no column named within")
+      == CommandResult { stdout: "query,{upstream_header}{label},bridge,mouth,2.5,2.5\n" }
   })
 }
 
-test "a circle or a point that's off the network exits with 1" with scenarios {
+test "a reader that goes away ends the tool with 141" with scenarios {
   with_tool(() => {
-    expect run_command("{both_files} upstream nile 0") == refused("there's no reach named nile")
-    scenarios.write_file("reaches.csv", "{reaches}\npump,sea,join,1\n")
-    expect run_command("{both_files} upstream mouth 0")
-      == refused("reaches.csv: line 6: water would flow in a circle through pump -> mouth")
+    process = start_command("{both_files} upstream mouth 0")
+    process.close_output()
+    expect process.wait_for_exit(1m) == 141
   })
 }
 
-test "a bad gauge is reported in its own file, and no answer is printed" with scenarios {
-  with_tool(() => {
-    scenarios.write_file("gauges.csv", "{gauges}\nweir,mouth,1\nlost,nile,0\n")
-    scenarios.write_file("q.csv", "query,reach,offset,within\na,mouth,0,\n")
-    expect run_command("{both_files} {each("upstream mouth 0", "batch q.csv")}")
-      == refused("gauges.csv: line 5: there's already a gauge named weir")
-  })
-}
-
-test "a file that isn't UTF-8 exits with 2" with scenarios {
-  with_tool(() => {
-    scenarios.write_file("gauges.csv", concat([gauges, "\nm", [0xfc], "hle,long,1\n"]))
-    expect run_command("{both_files} upstream mouth 0")
-      == CommandResult { exit_code: 2, stderr: "river: gauges.csv: it isn't UTF-8 text\n" }
-  })
-}
+// ---- A bad argument, or a file that can't be read, exits with 2.
 
 test "a missing file or a bad argument exits with 2" with scenarios {
   with_tool(() => {
@@ -117,10 +138,171 @@ test "a missing file or a bad argument exits with 2" with scenarios {
   })
 }
 
+test "a file that isn't UTF-8 exits with 2" with scenarios {
+  with_tool(() => {
+    scenarios.write_file("gauges.csv", concat([gauges, "\nm", [0xfc], "hle,long,1\n"]))
+    expect run_command("{both_files} upstream mouth 0")
+      == CommandResult { exit_code: 2, stderr: "river: gauges.csv: it isn't UTF-8 text\n" }
+  })
+}
+
+test "a second file or limit is refused, and doesn't replace the first" with scenarios {
+  with_tool(() => {
+    write_table("a.csv", "gauge", "bridge")
+    write_table("b.csv", "gauge", "weir")
+    write_table("h.csv", "gauge,reach,offset", "quay,mouth,1")
+    expect_repeat_refused(
+      "{both_files} --offline a.csv --offline b.csv inflow mouth 0",
+      "--offline",
+    )
+    expect_repeat_refused("{both_files} balance --gauges h.csv", "--gauges")
+    expect_repeat_refused("{both_files} upstream mouth 0 --within 9 --within=9", "--within")
+  })
+}
+
+test "every option of every command is refused twice, even with the same value" with scenarios {
+  with_tool(() => {
+    write_mouths("sea")
+    write_offline("bridge")
+    write_queries("sea,mouth,0,")
+    files = "{with_offline} --mouths m.csv"
+    (command, own) = each(
+      ("upstream mouth 0", "--within 9"),
+      ("inflow mouth 0", "--within 9"),
+      ("balance", "--within 9"),
+      ("batch q.csv", "--inflow"),
+    )
+    expect run_command("{files} {command} {own}").exit_code == 0
+    expect_repeat_refused("{files} {command} {own} {own}", own.cut(' ').0)
+    for again in [
+      "--reaches reaches.csv",
+      "--gauges gauges.csv",
+      "--mouths m.csv",
+      "--offline o.csv",
+    ] {
+      expect_repeat_refused("{again} {files} {command}", again.cut(' ').0)
+      expect_repeat_refused("{files} {command} {again.replace(" ", "=")}", again.cut(' ').0)
+    }
+  })
+}
+
+test "an operand that's spelled like an option isn't a repeat of it" with scenarios {
+  with_tool(() => {
+    write_table("--inflow", "query,reach,offset,within", "sea,mouth,0,")
+    expect run_command("{both_files} batch --inflow -- --inflow")
+      == CommandResult { stdout: "query," + inflow_header + "sea,bridge,mouth,2.5,2.5,all\n" }
+  })
+}
+
+// ---- A bad row, or a point that's off the network, exits with 1 and prints no answers.
+
+test "a circle or a point that's off the network exits with 1" with scenarios {
+  with_tool(() => {
+    expect run_command("{both_files} upstream nile 0") == refused("there's no reach named nile")
+    write_more_reaches("pump,sea,join,1")
+    expect run_command("{both_files} upstream mouth 0")
+      == refused("reaches.csv: line 6: water would flow in a circle through pump -> mouth")
+  })
+}
+
+test "a bad gauge is reported in its own file, and no answer is printed" with scenarios {
+  with_tool(() => {
+    write_more_gauges("weir,mouth,1 lost,nile,0")
+    write_queries("a,mouth,0,")
+    expect run_command("{both_files} {each("upstream mouth 0", "batch q.csv")}")
+      == refused("gauges.csv: line 5: there's already a gauge named weir")
+  })
+}
+
+test "batch prints nothing if a query is bad, or the limits' column is misspelled" with scenarios {
+  with_tool(() => {
+    write_queries("a,mouth,0, b,nile,0,")
+    expect run_command("{both_files} batch q.csv")
+      == refused("q.csv: line 3: there's no reach named nile")
+    write_table("q.csv", "query,reach,offset,withn", "a,mouth,0,1")
+    expect run_command("{both_files} batch q.csv")
+      == refused("q.csv: line 1: the header has no column named within")
+  })
+}
+
+test "inflow queries are refused as upstream ones are" with scenarios {
+  with_tool(() => {
+    for point in ["nile 0", "mouth 5.1"] {
+      result = run_command("{both_files} inflow {point}")
+      expect result.exit_code == 1 and result == run_command("{both_files} upstream {point}")
+    }
+
+    for query in ["mouth", "mouth -1", "mouth 0 --within -1", "mouth 0 --inflow"] {
+      result = run_command("{both_files} inflow {query}")
+      expect result.exit_code == 2 and result.stdout == ""
+    }
+
+    write_queries("a,mouth,0, b,nile,0,")
+    expect run_command("{both_files} batch q.csv --inflow")
+      == refused("q.csv: line 3: there's no reach named nile")
+  })
+}
+
+test "balance prints just its header with no gauges, and nothing if it's refused" with scenarios {
+  with_tool(() => {
+    write_gauges("")
+    expect run_command("{both_files} balance") == CommandResult { stdout: "query,{inflow_header}" }
+    write_gauges("weir,head,1 lost,nile,0")
+    expect run_command("{both_files} balance")
+      == refused("gauges.csv: line 3: there's no reach named nile")
+    write_mouths("")
+    expect run_command("{with_mouths} balance") == unlisted([("sea", "mouth")])
+    result = run_command("{both_files} balance --within -1")
+    expect result.exit_code == 2 and result.stdout == ""
+  })
+}
+
+test "a bad offline file is refused by every command" with scenarios {
+  with_valley(() => {
+    write_queries("bend,lower,2,")
+    command =
+      "{with_offline} {each("inflow lower 2", "upstream lower 2", "batch q.csv", "balance")}"
+    write_offline("town Dam")
+    expect run_command(command) == refused("o.csv: line 3: there's no gauge named Dam")
+    write_table("o.csv", "gauge,note", "town, ,ice")
+    expect run_command(command) == refused("o.csv: line 3: gauge can't be blank")
+    scenarios.write_file("o.csv", "town\n")
+    expect run_command(command) == refused("o.csv: line 1: the header has no column named gauge")
+  })
+}
+
+test "the mouths are checked after the reaches, and before the gauges" with scenarios {
+  with_tool(() => {
+    scenarios.write_file("reaches.csv", reaches.replace("mouth,join", "mouth,joyn"))
+    write_more_gauges("lost,nowhere,1")
+    write_queries("estuary,mouth,0,")
+    expect run_command("{with_mouths} batch q.csv")
+      == CommandResult { exit_code: 2, stderr: "river: m.csv: no such file or folder\n" }
+    write_mouths("sea")
+    expect run_command("{with_mouths} batch q.csv") == unlisted([("join", "long")])
+    write_more_reaches("head,sea,ocean,1")
+    expect run_command("{with_mouths} batch q.csv")
+      == refused("reaches.csv: line 6: there's already a reach named head")
+  })
+}
+
+test "the offline file is read after the gauges, and before the queries" with scenarios {
+  with_tool(() => {
+    write_queries("lost,nile,0,")
+    expect run_command("{with_offline} batch q.csv")
+      == CommandResult { exit_code: 2, stderr: "river: o.csv: no such file or folder\n" }
+    write_gauges("lost,nile,0")
+    expect run_command("{with_offline} batch q.csv")
+      == refused("gauges.csv: line 2: there's no reach named nile")
+  })
+}
+
+// ---- Every number is rounded before it's used.
+
 test "an argument's number is read as a file's is" with scenarios {
   with_tool(() => {
     expect run_command("{both_files} upstream mouth 0.1e+01 --within 15e-1")
-      == CommandResult { stdout: "gauge,reach,offset,distance\nbridge,mouth,2.5,1.5\n" }
+      == CommandResult { stdout: upstream_header + "bridge,mouth,2.5,1.5\n" }
     for number in ["1e18", "9223372036854.7758075"] {
       for query in ["mouth {number}", "mouth 0 --within {number}"] {
         result = run_command("{both_files} upstream {query}")
@@ -133,82 +315,50 @@ test "an argument's number is read as a file's is" with scenarios {
 
 test "a GIS's long decimals are rounded, and then summed and printed" with scenarios {
   with_tool(() => {
-    scenarios.write_file(
-      "reaches.csv",
-      "reach,from,to,length\nhead,spring,fork,10.123456789012\nmouth,fork,sea,5.0000005\n",
-    )
-    scenarios.write_file(
-      "gauges.csv",
-      "gauge,reach,offset\ntop,head,10.123456789012\nweir,head,1.00000049999999999999\n",
-    )
+    write_reaches("head,spring,fork,10.123456789012 mouth,fork,sea,5.0000005")
+    write_gauges("top,head,10.123456789012 weir,head,1.00000049999999999999")
     expect run_command("{both_files} upstream mouth 0") == CommandResult {
-      stdout: "gauge,reach,offset,distance\nweir,head,1,6.000001\ntop,head,10.123457,15.123458\n",
+      stdout: upstream_header + "weir,head,1,6.000001\ntop,head,10.123457,15.123458\n",
     }
   })
 }
 
 test "a query's offset and limit are rounded, in arguments and in a batch" with scenarios {
-  header = "gauge,reach,offset,distance\n"
   with_tool(() => {
     expect run_command("{both_files} upstream mouth 0.99999951 --within 7.9999996")
-      == CommandResult { stdout: header + "bridge,mouth,2.5,1.5\nweir,head,1,8\n" }
+      == CommandResult { stdout: upstream_header + "bridge,mouth,2.5,1.5\nweir,head,1,8\n" }
     for number in ["1e-7", "-1e-12"] {
       expect run_command("{both_files} upstream mouth {number} --within 2.5")
-        == CommandResult { stdout: header + "bridge,mouth,2.5,2.5\n" }
+        == CommandResult { stdout: upstream_header + "bridge,mouth,2.5,2.5\n" }
       expect run_command("{both_files} upstream mouth 2.5 --within {number}")
-        == CommandResult { stdout: header + "bridge,mouth,2.5,0\n" }
+        == CommandResult { stdout: upstream_header + "bridge,mouth,2.5,0\n" }
     }
 
-    scenarios.write_file(
-      "q.csv",
-      """
-        query,reach,offset,within
-        noise,mouth,-1e-12,24999995e-7
-        shy,mouth,0,2.4999994
-        same,mouth,2.5000004,0
-        past,mouth,2.5000005,0
-        """,
+    write_queries(
+      "noise,mouth,-1e-12,24999995e-7 shy,mouth,0,2.4999994 same,mouth,2.5000004,0 "
+        + "past,mouth,2.5000005,0"
     )
     expect run_command("{both_files} batch q.csv") == CommandResult {
-      stdout: "query,{header}noise,bridge,mouth,2.5,2.5\nsame,bridge,mouth,2.5,0\n",
+      stdout: "query,{upstream_header}noise,bridge,mouth,2.5,2.5\nsame,bridge,mouth,2.5,0\n",
     }
   })
 }
 
 test "a length that rounds to 0 exits with 1" with scenarios {
   with_tool(() => {
-    scenarios.write_file("reaches.csv", "{reaches}\nsliver,sea,bay,0.0000004\n")
+    write_more_reaches("sliver,sea,bay,0.0000004")
     expect run_command("{both_files} upstream mouth 0")
       == refused("reaches.csv: line 6: length rounds to 0, since it's less than 0.0000005")
   })
 }
 
-test "a reader that goes away ends the tool with 141" with scenarios {
-  with_tool(() => {
-    process = start_command("{both_files} upstream mouth 0")
-    process.close_output()
-    expect process.wait_for_exit(1m) == 141
-  })
-}
-
-const with_mouths = "--reaches reaches.csv --gauges gauges.csv --mouths m.csv"
-
-// The complaint about these dead ends, each of which is a junction and a reach.
-fn unlisted(ends: [(Text, Text)]) -> CommandResult {
-  lines = ends.map(
-    ((
-      junction,
-      reach,
-    )) => "river: m.csv: junction {junction} is a dead end that isn't listed, and reach {reach} flows to it\n"
-  )
-  CommandResult { exit_code: 1, stderr: lines.join("") }
-}
+// ---- The mouths have to be exactly the dead ends.
 
 test "a list of the mouths changes no answer, even if it has one twice" with scenarios {
   with_tool(() => {
-    scenarios.write_file("reaches.csv", "{reaches}\ncreek,bog,lake,4\narm,join,bay,2\n")
-    scenarios.write_file("m.csv", "note,junction\ncoast,sea\ninland,lake\ncoast,bay\nagain,sea\n")
-    scenarios.write_file("q.csv", "query,reach,offset,within\nestuary,mouth,0,\n")
+    write_more_reaches("creek,bog,lake,4 arm,join,bay,2")
+    write_table("m.csv", "note,junction", "coast,sea inland,lake coast,bay again,sea")
+    write_queries("estuary,mouth,0,")
     query = each("upstream mouth 0", "batch q.csv")
     answer = run_command("{both_files} {query}")
     expect answer.exit_code == 0 and answer.stdout.lines().size == 4
@@ -222,35 +372,20 @@ test "every misspelled junction is reported in one run, but only with --mouths" 
       "reaches.csv",
       reaches.replace("join,7", "Join,7").replace("join,3", "jion,3"),
     )
-    scenarios.write_file("m.csv", "junction\nsea\n")
+    write_mouths("sea")
     expect run_command("{with_mouths} upstream mouth 0")
       == unlisted([("Join", "long"), ("jion", "short")])
     expect run_command("{both_files} upstream mouth 0")
-      == CommandResult { stdout: "gauge,reach,offset,distance\nbridge,mouth,2.5,2.5\n" }
-  })
-}
-
-test "the mouths are checked after the reaches, and before the gauges" with scenarios {
-  with_tool(() => {
-    scenarios.write_file("reaches.csv", reaches.replace("mouth,join", "mouth,joyn"))
-    scenarios.write_file("gauges.csv", "{gauges}\nlost,nowhere,1\n")
-    scenarios.write_file("q.csv", "query,reach,offset,within\nestuary,mouth,0,\n")
-    expect run_command("{with_mouths} batch q.csv")
-      == CommandResult { exit_code: 2, stderr: "river: m.csv: no such file or folder\n" }
-    scenarios.write_file("m.csv", "junction\nsea\n")
-    expect run_command("{with_mouths} batch q.csv") == unlisted([("join", "long")])
-    scenarios.write_file("reaches.csv", "{reaches}\nhead,sea,ocean,1\n")
-    expect run_command("{with_mouths} batch q.csv")
-      == refused("reaches.csv: line 6: there's already a reach named head")
+      == CommandResult { stdout: upstream_header + "bridge,mouth,2.5,2.5\n" }
   })
 }
 
 test "a mouth that isn't a dead end is a bad row, and is reported alone" with scenarios {
   with_tool(() => {
-    scenarios.write_file("m.csv", "junction\nsea\njoin\n")
+    write_mouths("sea join")
     expect run_command("{with_mouths} upstream mouth 0")
       == refused("m.csv: line 3: junction join isn't a mouth, since reach mouth flows from it")
-    scenarios.write_file("m.csv", "junction\nsee\njoin\n")
+    write_mouths("see join")
     expect run_command("{with_mouths} upstream mouth 0")
       == refused("m.csv: line 2: there's no junction named see")
   })
@@ -272,17 +407,17 @@ test "a list is accepted exactly when it has every dead end" (seed: u64) with sc
     rows.push(("r{n}", "j{from}", "j{from + 1 + rng.below(7 - from)}"))
   }
 
-  var listed = "junction\n", missing = List<(Text, Text)>()
+  var listed = "", missing = List<(Text, Text)>()
   for junction in List.filled_by(8, n => "j{n}") {
     first = rows.first_where(row => row.2 == junction) else continue
     if rows.any(row => row.1 == junction) { continue }
-    if rng.below(3) == 0 { missing.push((junction, first.0)) } else { listed.add("{junction}\n") }
+    if rng.below(3) == 0 { missing.push((junction, first.0)) } else { listed.add("{junction} ") }
   }
 
-  lines = rows.map(((name, from, to)) => "{name},{from},{to},1\n")
+  lines = rows.map(((name, from, to)) => "{name},{from},{to},1")
   with_tool(() => {
-    scenarios.write_file("reaches.csv", "{reaches}\n{lines.join("")}")
-    scenarios.write_file("m.csv", "{listed}sea\n")
+    write_more_reaches(lines.join(" "))
+    write_mouths("{listed}sea")
     expected = if missing.is_empty() {
       run_command("{both_files} upstream mouth 0")
     } else {
@@ -293,16 +428,7 @@ test "a list is accepted exactly when it has every dead end" (seed: u64) with sc
   })
 }
 
-const inflow_header = "gauge,reach,offset,distance,share\n"
-
-// Writes a table, whose rows are given with spaces between them.
-fn write_table(file: Str, header: Str, rows: Str) {
-  scenarios.write_file(file, "{header}\n{rows.replace(" ", "\n")}\n")
-}
-
-fn write_reaches(rows: Str) { write_table("reaches.csv", "reach,from,to,length", rows) }
-fn write_gauges(rows: Str) { write_table("gauges.csv", "gauge,reach,offset", rows) }
-fn write_queries(rows: Str) { write_table("q.csv", "query,reach,offset,within", rows) }
+// ---- The inflow gauges of a point count no water twice, and each has its share.
 
 test "inflow lists the first gauge up each tributary, once its offset is rounded" with scenarios {
   with_tool(() => {
@@ -375,31 +501,15 @@ test "a gauge's share is part if its water can leave by another mouth" with scen
         + "arm,join,bay,2 creek,bog,bar,4 outlet,bar,sea,1"
     )
     write_gauges("weir,head,1 pool,creek,3 lock,arm,1")
-    write_table("m.csv", "junction", "sea bay")
+    write_mouths("sea bay")
     expect run_command("{with_mouths} inflow outlet 0 --within 10")
       == CommandResult { stdout: inflow_header + "pool,creek,3,4,all\nweir,head,1,10,part\n" }
-    write_table("m.csv", "junction", "sea")
+    write_mouths("sea")
     expect run_command("{with_mouths} inflow outlet 0") == unlisted([("bay", "arm")])
   })
 }
 
-test "inflow queries are refused as upstream ones are" with scenarios {
-  with_tool(() => {
-    for point in ["nile 0", "mouth 5.1"] {
-      result = run_command("{both_files} inflow {point}")
-      expect result.exit_code == 1 and result == run_command("{both_files} upstream {point}")
-    }
-
-    for query in ["mouth", "mouth -1", "mouth 0 --within -1", "mouth 0 --inflow"] {
-      result = run_command("{both_files} inflow {query}")
-      expect result.exit_code == 2 and result.stdout == ""
-    }
-
-    write_queries("a,mouth,0, b,nile,0,")
-    expect run_command("{both_files} batch q.csv --inflow")
-      == refused("q.csv: line 3: there's no reach named nile")
-  })
-}
+// ---- A balance lists the inflow gauges above each gauge.
 
 const balanced_gauges =
   "weir,head,1 mill,long,6 bridge,mouth,2.5 backup,mouth,2.5 lip,long,0 quay,mouth,0"
@@ -435,212 +545,6 @@ test "a balance's limit is rounded, and measured from each gauge" with scenarios
 
         """,
     }
-  })
-}
-
-test "balance prints just its header with no gauges, and nothing if it's refused" with scenarios {
-  with_tool(() => {
-    write_gauges("")
-    expect run_command("{both_files} balance") == CommandResult { stdout: "query,{inflow_header}" }
-    write_gauges("weir,head,1 lost,nile,0")
-    expect run_command("{both_files} balance")
-      == refused("gauges.csv: line 3: there's no reach named nile")
-    write_table("m.csv", "junction", "")
-    expect run_command("{with_mouths} balance") == unlisted([("sea", "mouth")])
-    result = run_command("{both_files} balance --within -1")
-    expect result.exit_code == 2 and result.stdout == ""
-  })
-}
-
-const with_offline = "--reaches reaches.csv --gauges gauges.csv --offline o.csv"
-
-const valley_gauges =
-  "top,upper,8 dam,upper,2 ford,brook,1 town,middle,1 pool,creek,7.5 quay,lower,1"
-
-fn write_offline(rows: Str) { write_table("o.csv", "gauge", rows) }
-
-// A river with two tributaries, on which `town` is offline.
-fn with_valley(scene: fn()) {
-  with_tool(() => {
-    write_reaches(
-      "upper,spring,fork,10 brook,bog,fork,4 middle,fork,bend,6 creek,tarn,bend,9 lower,bend,sea,5"
-    )
-    write_gauges(valley_gauges)
-    write_offline("town")
-    scene()
-  })
-}
-
-test "inflow lists an offline gauge's stand-ins among the other rows" with scenarios {
-  with_valley(() => {
-    expect run_command("{with_offline} inflow lower 2") == CommandResult {
-      stdout: inflow_header + "ford,brook,1,10,all\npool,creek,7.5,10.5,all\ndam,upper,2,11,all\n",
-    }
-  })
-}
-
-test "an offline stand-in is replaced in turn, and one with none above it goes" with scenarios {
-  with_valley(() => {
-    scenarios.write_file("o.csv", "note,gauge\nice,town\n, dam\nice,pool\nflood,town\n")
-    expect run_command("{with_offline} inflow lower 2")
-      == CommandResult { stdout: inflow_header + "ford,brook,1,10,all\ntop,upper,8,17,all\n" }
-  })
-}
-
-test "the first working gauge at the same address stands in" with scenarios {
-  with_valley(() => {
-    write_gauges("{valley_gauges} spare,middle,1 annex,middle,1")
-    write_offline("annex")
-    expect run_command("{with_offline} inflow lower 2")
-      == CommandResult { stdout: inflow_header + "spare,middle,1,4,all\npool,creek,7.5,10.5,all\n" }
-  })
-}
-
-test "batch --inflow leaves out a stand-in that's beyond the limit" with scenarios {
-  with_valley(() => {
-    write_queries("at,middle,1, edge,lower,2,10 tight,lower,2,9.999999 sea,lower,0,")
-    expect run_command("{with_offline} batch q.csv --inflow") == CommandResult {
-      stdout: """
-        query,gauge,reach,offset,distance,share
-        at,ford,brook,1,6,all
-        at,dam,upper,2,7,all
-        edge,ford,brook,1,10,all
-        sea,quay,lower,1,1,all
-
-        """,
-    }
-  })
-}
-
-test "balance lists stand-ins, and gives an offline gauge no rows" with scenarios {
-  with_valley(() => {
-    expect run_command("{with_offline} balance") == CommandResult {
-      stdout: """
-        query,gauge,reach,offset,distance,share
-        dam,top,upper,8,6,all
-        quay,ford,brook,1,11,all
-        quay,pool,creek,7.5,11.5,all
-        quay,dam,upper,2,12,all
-
-        """,
-    }
-  })
-}
-
-test "a gauge that an offline one's balance sets aside doesn't stand in" with scenarios {
-  with_tool(() => {
-    write_gauges("weir,head,1 mill,long,6 bridge,mouth,2.5")
-    write_offline("bridge")
-    expect run_command("{with_offline} inflow mouth 0")
-      == CommandResult { stdout: inflow_header + "weir,head,1,9,all\n" }
-  })
-}
-
-test "upstream and plain batch still list offline gauges" with scenarios {
-  with_valley(() => {
-    write_offline("town ford")
-    expect run_command("{with_offline} upstream lower 2 --within 11") == CommandResult {
-      stdout: """
-        gauge,reach,offset,distance
-        town,middle,1,4
-        ford,brook,1,10
-        pool,creek,7.5,10.5
-        dam,upper,2,11
-
-        """,
-    }
-
-    write_queries("sea,lower,0,")
-    answer = run_command("{with_offline} batch q.csv")
-    expect answer.stdout.contains("sea,town,") and answer == run_command("{both_files} batch q.csv")
-  })
-}
-
-test "an offline file with just its header changes no answer" with scenarios {
-  with_valley(() => {
-    scenarios.write_file("o.csv", "gauge\n")
-    write_queries("bend,lower,2,")
-    command = each("inflow lower 2", "batch q.csv --inflow", "balance")
-    answer = run_command("{with_offline} {command}")
-    expect answer.stdout.contains("town,middle") and answer == run_command("{both_files} {command}")
-  })
-}
-
-test "a bad offline file is refused by every command" with scenarios {
-  with_valley(() => {
-    write_queries("bend,lower,2,")
-    command =
-      "{with_offline} {each("inflow lower 2", "upstream lower 2", "batch q.csv", "balance")}"
-    write_offline("town Dam")
-    expect run_command(command) == refused("o.csv: line 3: there's no gauge named Dam")
-    write_table("o.csv", "gauge,note", "town, ,ice")
-    expect run_command(command) == refused("o.csv: line 3: gauge can't be blank")
-    scenarios.write_file("o.csv", "town\n")
-    expect run_command(command) == refused("o.csv: line 1: the header has no column named gauge")
-  })
-}
-
-test "the offline file is read after the gauges, and before the queries" with scenarios {
-  with_tool(() => {
-    write_queries("lost,nile,0,")
-    expect run_command("{with_offline} batch q.csv")
-      == CommandResult { exit_code: 2, stderr: "river: o.csv: no such file or folder\n" }
-    write_gauges("lost,nile,0")
-    expect run_command("{with_offline} batch q.csv")
-      == refused("gauges.csv: line 2: there's no reach named nile")
-  })
-}
-
-fn expect_repeat_refused(arguments: Str, option: Str) {
-  result = run_command(arguments)
-  expect result.exit_code == 2 and result.stdout == "" and result.stderr.contains(option)
-}
-
-test "a second file or limit is refused, and doesn't replace the first" with scenarios {
-  with_tool(() => {
-    write_table("a.csv", "gauge", "bridge")
-    write_table("b.csv", "gauge", "weir")
-    write_table("h.csv", "gauge,reach,offset", "quay,mouth,1")
-    expect_repeat_refused(
-      "{both_files} --offline a.csv --offline b.csv inflow mouth 0",
-      "--offline",
-    )
-    expect_repeat_refused("{both_files} balance --gauges h.csv", "--gauges")
-    expect_repeat_refused("{both_files} upstream mouth 0 --within 9 --within=9", "--within")
-  })
-}
-
-test "every option of every command is refused twice, even with the same value" with scenarios {
-  with_tool(() => {
-    write_table("m.csv", "junction", "sea")
-    write_offline("bridge")
-    write_queries("sea,mouth,0,")
-    files = "{with_offline} --mouths m.csv"
-    (command, own) = each(
-      ("upstream mouth 0", "--within 9"),
-      ("inflow mouth 0", "--within 9"),
-      ("balance", "--within 9"),
-      ("batch q.csv", "--inflow"),
-    )
-    expect run_command("{files} {command} {own}").exit_code == 0
-    expect_repeat_refused("{files} {command} {own} {own}", own.cut(' ').0)
-    for again in [
-      "--reaches reaches.csv",
-      "--gauges gauges.csv",
-      "--mouths m.csv",
-      "--offline o.csv",
-    ] {
-      expect_repeat_refused("{again} {files} {command}", again.cut(' ').0)
-      expect_repeat_refused("{files} {command} {again.replace(" ", "=")}", again.cut(' ').0)
-    }
-  })
-}
-
-test "an operand that's spelled like an option isn't a repeat of it" with scenarios {
-  with_tool(() => {
-    write_table("--inflow", "query,reach,offset,within", "sea,mouth,0,")
-    expect run_command("{both_files} batch --inflow -- --inflow")
-      == CommandResult { stdout: "query," + inflow_header + "sea,bridge,mouth,2.5,2.5,all\n" }
   })
 }
 
@@ -690,25 +594,67 @@ test "a cut between two channels adds the other's gauge" with scenarios {
   })
 }
 
-test "an offline gauge on another river changes no balance" with scenarios {
+// ---- An offline gauge is replaced by its stand-ins.
+
+test "inflow lists an offline gauge's stand-ins among the other rows" with scenarios {
+  with_valley(() => {
+    expect run_command("{with_offline} inflow lower 2") == CommandResult {
+      stdout: inflow_header + "ford,brook,1,10,all\npool,creek,7.5,10.5,all\ndam,upper,2,11,all\n",
+    }
+  })
+}
+
+test "an offline stand-in is replaced in turn, and one with none above it goes" with scenarios {
+  with_valley(() => {
+    scenarios.write_file("o.csv", "note,gauge\nice,town\n, dam\nice,pool\nflood,town\n")
+    expect run_command("{with_offline} inflow lower 2")
+      == CommandResult { stdout: inflow_header + "ford,brook,1,10,all\ntop,upper,8,17,all\n" }
+  })
+}
+
+test "the first working gauge at the same address stands in" with scenarios {
+  with_valley(() => {
+    write_gauges("{valley_gauges} spare,middle,1 annex,middle,1")
+    write_offline("annex")
+    expect run_command("{with_offline} inflow lower 2")
+      == CommandResult { stdout: inflow_header + "spare,middle,1,4,all\npool,creek,7.5,10.5,all\n" }
+  })
+}
+
+test "batch --inflow leaves out a stand-in that's beyond the limit" with scenarios {
+  with_valley(() => {
+    write_queries("at,middle,1, edge,lower,2,10 tight,lower,2,9.999999 sea,lower,0,")
+    expect run_command("{with_offline} batch q.csv --inflow") == CommandResult {
+      stdout: """
+        query,gauge,reach,offset,distance,share
+        at,ford,brook,1,6,all
+        at,dam,upper,2,7,all
+        edge,ford,brook,1,10,all
+        sea,quay,lower,1,1,all
+
+        """,
+    }
+  })
+}
+
+test "a gauge that an offline one's balance sets aside doesn't stand in" with scenarios {
   with_tool(() => {
-    write_reaches(
-      "main0,j0,j1,10 left0,s0,j0,10 right0,s0,j1,10 main1,j1,j2,10 left1,s1,j1,10 "
-        + "right1,s1,j2,10 main2,j2,j3,10 left2,s2,j2,10 right2,s2,j3,10 far,a,b,10"
-    )
-    write_gauges(
-      "main0,main0,5 left0,left0,5 main1,main1,5 left1,left1,5 main2,main2,5 left2,left2,5 "
-        + "far,far,5"
-    )
-    write_offline("far")
+    write_gauges("weir,head,1 mill,long,6 bridge,mouth,2.5")
+    write_offline("bridge")
+    expect run_command("{with_offline} inflow mouth 0")
+      == CommandResult { stdout: inflow_header + "weir,head,1,9,all\n" }
+  })
+}
+
+test "balance lists stand-ins, and gives an offline gauge no rows" with scenarios {
+  with_valley(() => {
     expect run_command("{with_offline} balance") == CommandResult {
       stdout: """
         query,gauge,reach,offset,distance,share
-        main0,left0,left0,5,10,all
-        main1,left1,left1,5,10,all
-        main1,main0,main0,5,10,all
-        main2,left2,left2,5,10,all
-        main2,main1,main1,5,10,all
+        dam,top,upper,8,6,all
+        quay,ford,brook,1,11,all
+        quay,pool,creek,7.5,11.5,all
+        quay,dam,upper,2,12,all
 
         """,
     }
@@ -766,6 +712,63 @@ test "an offline pipe from a lake has no stand-in" with scenarios {
         main1,main0,main0,5,10,all
         main2,main1,main1,5,10,all
         main2,pipe2,pipe2,5,10,all
+
+        """,
+    }
+  })
+}
+
+// ---- Nothing else changes when a gauge is offline.
+
+test "upstream and plain batch still list offline gauges" with scenarios {
+  with_valley(() => {
+    write_offline("town ford")
+    expect run_command("{with_offline} upstream lower 2 --within 11") == CommandResult {
+      stdout: """
+        gauge,reach,offset,distance
+        town,middle,1,4
+        ford,brook,1,10
+        pool,creek,7.5,10.5
+        dam,upper,2,11
+
+        """,
+    }
+
+    write_queries("sea,lower,0,")
+    answer = run_command("{with_offline} batch q.csv")
+    expect answer.stdout.contains("sea,town,") and answer == run_command("{both_files} batch q.csv")
+  })
+}
+
+test "an offline file with just its header changes no answer" with scenarios {
+  with_valley(() => {
+    scenarios.write_file("o.csv", "gauge\n")
+    write_queries("bend,lower,2,")
+    command = each("inflow lower 2", "batch q.csv --inflow", "balance")
+    answer = run_command("{with_offline} {command}")
+    expect answer.stdout.contains("town,middle") and answer == run_command("{both_files} {command}")
+  })
+}
+
+test "an offline gauge on another river changes no balance" with scenarios {
+  with_tool(() => {
+    write_reaches(
+      "main0,j0,j1,10 left0,s0,j0,10 right0,s0,j1,10 main1,j1,j2,10 left1,s1,j1,10 "
+        + "right1,s1,j2,10 main2,j2,j3,10 left2,s2,j2,10 right2,s2,j3,10 far,a,b,10"
+    )
+    write_gauges(
+      "main0,main0,5 left0,left0,5 main1,main1,5 left1,left1,5 main2,main2,5 left2,left2,5 "
+        + "far,far,5"
+    )
+    write_offline("far")
+    expect run_command("{with_offline} balance") == CommandResult {
+      stdout: """
+        query,gauge,reach,offset,distance,share
+        main0,left0,left0,5,10,all
+        main1,left1,left1,5,10,all
+        main1,main0,main0,5,10,all
+        main2,left2,left2,5,10,all
+        main2,main1,main1,5,10,all
 
         """,
     }
