@@ -1,15 +1,17 @@
-// Checks that the tests of several modules share.
-import ./terms { Name, Reach }
+// What the tests of several modules share.
+import ./terms { Address, Distance, Name, Reach }
+
+pub fn at(reach: Name, offset: Distance) -> Address { Address { reach, offset } }
 
 // Expects `names` to be the refused reach and then others that lead back to it, none of them twice.
 pub fn expect_circle(reaches: [Reach], refused: Reach, names: [Name]) {
   expect names[0] == refused.name and Set.of(names).size == names.size
-  var at = refused.to
+  var junction = refused.to
   for name in names[1..] {
     next = reaches.first_where(r => r.name == name) else panic("{name} isn't a reach")
-    expect next.from == at
-    at = next.to
+    expect next.from == junction
+    junction = next.to
   }
 
-  expect at == refused.from
+  expect junction == refused.from
 }
