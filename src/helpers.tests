@@ -1,7 +1,18 @@
 // What the tests of several modules share.
-import ./terms { Address, Distance, Name, Reach }
+import ./network { Network }
+import ./terms { Address, Distance, Length, Name, Reach }
 
 pub fn at(reach: Name, offset: Distance) -> Address { Address { reach, offset } }
+
+pub fn reach(name: Name, from: Name, to: Name, length: Length = 1) -> Reach {
+  Reach { name, from, to, length }
+}
+
+pub fn network_of(reaches: [Reach]) -> Network {
+  var network = Network.new()
+  for next in reaches { network.add(next) }
+  network
+}
 
 // Expects `names` to be the refused reach and then others that lead back to it, none of them twice.
 pub fn expect_circle(reaches: [Reach], refused: Reach, names: [Name]) {

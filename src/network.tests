@@ -1,13 +1,5 @@
 import random
-import ./helpers { expect_circle }
-
-fn reach(name: Name, from: Name, to: Name) -> Reach { Reach { name, from, to, length: 1 } }
-
-fn network_of(reaches: [Reach]) -> Network {
-  var network = Network.new()
-  for each_reach in reaches { network.add(each_reach) }
-  network
-}
+import ./helpers { expect_circle, network_of, reach }
 
 test "a braid isn't a circle" {
   network = network_of([reach("left", "a", "b"), reach("right", "a", "b")])
@@ -40,15 +32,15 @@ test "a reach's name can't be used twice" {
 }
 
 test "lengths whose sum would overflow are refused" {
-  var network = network_of([Reach { ..reach("r", "a", "b"), length: 9_223_372_036_854 }])
+  var network = network_of([reach("r", "a", "b", 9_223_372_036_854)])
   before = network
   expect network.add(reach("s", "b", "c")) fails :network_too_long("s")
   expect network == before
 }
 
 test "the lengths may add up to the largest distance, and no more" {
-  var network = network_of([Reach { ..reach("r", "a", "b"), length: 9_223_372_036_854 }])
-  last = Reach { ..reach("s", "c", "d"), length: 0.775807 }
+  var network = network_of([reach("r", "a", "b", 9_223_372_036_854)])
+  last = reach("s", "c", "d", 0.775807)
   expect network.add(Reach { ..last, length: 0.775808 }) fails :network_too_long("s")
   expect network.add(last) succeeds
 }

@@ -1,13 +1,8 @@
-import ./terms { Length, Name, Reach, shown }
+import ./helpers { network_of, reach }
+import ./terms { Name, Reach, shown }
 
-fn network_of(reaches: [(Name, Name, Name, Length)]) -> Network {
-  var network = Network.new()
-  for (name, from, to, length) in reaches { network.add(Reach { name, from, to, length }) }
-  network
-}
-
-fn survey_above(network: Network, reach: Name, within: Distance? = none) -> Survey {
-  Survey.new(network, Scope { outlet: network.link_numbers[reach], base: 1, within })
+fn survey_above(network: Network, outlet: Name, within: Distance? = none) -> Survey {
+  Survey.new(network, Scope { outlet: network.link_numbers[outlet], base: 1, within })
 }
 
 fn Survey.describe(edit self, network: Network, junction: Name) -> Text {
@@ -22,12 +17,12 @@ fn Survey.describe(edit self, network: Network, junction: Name) -> Text {
 // A braid, with a canal that leaves its long channel.
 fn braid() -> Network {
   network_of([
-    ("head", "spring", "split", 10),
-    ("long1", "split", "mid", 3),
-    ("long2", "mid", "join", 40),
-    ("short", "split", "join", 3),
-    ("mouth", "join", "sea", 5),
-    ("canal", "mid", "bay", 1),
+    reach("head", "spring", "split", 10),
+    reach("long1", "split", "mid", 3),
+    reach("long2", "mid", "join", 40),
+    reach("short", "split", "join", 3),
+    reach("mouth", "join", "sea", 5),
+    reach("canal", "mid", "bay", 1),
   ])
 }
 
@@ -46,17 +41,19 @@ test "a junction within the limit has its ways that stray beyond it" {
   expect survey.describe(braid(), "spring") == "not surveyed"
 }
 
-// A long river, and a braided creek that joins it at j0. The creek's braid is added before it's
-// joined, so it has the same ranks as the top of the river.
+// A long river from j500 down to j0, with side channels that `joins` ties to it. The `sides` are
+// added before the river, so they have the same ranks as its top.
+fn long_river_with(sides: [Reach], joins: [Reach]) -> Network {
+  river = List.filled_by(500, n => reach("r{n}", "j{500 - n}", "j{499 - n}"))
+  network_of(sides + river + joins + [reach("mouth", "j0", "sea")])
+}
+
+// A braided creek joins the river at j0.
 fn river_and_creek() -> Network {
-  river =
-    List.filled_by(500, n => (Name("r{n}"), Name("j{500 - n}"), Name("j{499 - n}"), Length(1)))
-  creek: List<(Name, Name, Name, Length)> = [
-    ("left", "bog", "fork", 1),
-    ("right", "bog", "fork", 2),
-    ("creek", "fork", "j0", 1),
-  ]
-  network_of(creek[..2] + river + creek[2..] + [("mouth", "j0", "sea", 1)])
+  long_river_with(
+    [reach("left", "bog", "fork"), reach("right", "bog", "fork", 2)],
+    [reach("creek", "fork", "j0")],
+  )
 }
 
 test "a survey of a creek doesn't climb the river beside it" {
@@ -73,18 +70,12 @@ test "a survey stops once nothing within the limit is left" {
   expect survey.done.size < 20
 }
 
-// That river, and a creek with a ditch that has the same ranks as the top of the river. So does a
-// lake, whose long pipe to j0 makes a short cut round the whole river.
+// The creek has a ditch, and a lake's long pipe to j0 makes a short cut round the whole river.
 fn river_and_ditch() -> Network {
-  river =
-    List.filled_by(500, n => (Name("r{n}"), Name("j{500 - n}"), Name("j{499 - n}"), Length(1)))
-  sides: List<(Name, Name, Name, Length)> = [
-    ("ditch", "fork", "field", 1),
-    ("outlet", "lake", "j500", 1),
-    ("creek", "fork", "j0", 1),
-    ("pipe", "lake", "j0", 9),
-  ]
-  network_of(sides[..2] + river + sides[2..] + [("mouth", "j0", "sea", 1)])
+  long_river_with(
+    [reach("ditch", "fork", "field"), reach("outlet", "lake", "j500")],
+    [reach("creek", "fork", "j0"), reach("pipe", "lake", "j0", 9)],
+  )
 }
 
 test "a survey goes down a ditch, and doesn't climb the river to rule it out" {
