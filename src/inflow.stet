@@ -240,7 +240,12 @@ fn Choice.shade_next(
   }
 
   @to_open.push(at)
-  @to_shade.append(ways.map(way => network.links[way].to))
+  spec earlier = @to_shade
+  for count, way in ways {
+    invariant @to_shade == earlier + ways[..count].map(n => network.links[n].to)
+
+    @to_shade.push(network.links[way].to)
+  }
 }
 
 // Whether this is a link's lowest gauge, within the limit, with its shortest distance and its
