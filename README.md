@@ -1,25 +1,48 @@
 # River network address index
 
-A Stet library that locates gauges along a river network and lists those upstream of a point,
-nearest first, or just those whose flows can be added up. A small command drives it.
+This program tells hydrologists which gauges lie upstream of a point on a river, and how far away
+each one is along the water. It can also pick out the gauges whose flows can be added up without
+counting any water twice. It handles rivers that split and rejoin, and refuses a network in which
+water would flow in a circle. It's a library in Stet, with a small command that reads and writes CSV.
 
-A **reach** has a length and flows from one named junction to another. An **address** is a reach and
-an **offset**, the distance from that reach's downstream end. Distances are exact decimals with up to
-six places, in any one unit.
+## A first run
 
-**At a junction,** an address belongs to its own reach. A gauge at a tributary's mouth is upstream
-of the channel below the junction, but not of the other tributary. A gauge at the top of that lower
-channel is upstream of neither.
+A river is made of **reaches**, each of which has a length and flows from one named junction to
+another. The one in example/ splits into a long and a short channel, which rejoin:
 
-## The command
+    $ cat example/reaches.csv
+    reach,from,to,length
+    head,spring,split,10
+    long,split,join,7
+    short,split,join,3
+    mouth,join,sea,5
 
-Build it with `stet build -o tmp/river`. The river in example/ splits into a long and a short
-channel, which rejoin:
+A gauge, or any other point, has an **address**. That's a reach and an **offset**, which is the
+distance from that reach's downstream end:
+
+    $ cat example/gauges.csv
+    gauge,reach,offset
+    weir,head,1
+    mill,long,6
+    bridge,mouth,2.5
+
+Build the command with `stet build -o tmp/river`, in this folder. Then ask for the gauges that are
+within 9 of the point at offset 1 on the reach `mouth`:
 
     $ tmp/river --reaches example/reaches.csv --gauges example/gauges.csv upstream mouth 1 --within 9
     gauge,reach,offset,distance
     bridge,mouth,2.5,1.5
     weir,head,1,8
+
+The nearest gauge comes first. The weir's water comes by both channels, but it's listed once, at its
+shorter distance. The mill is 10 away, so it's only listed if you raise the limit or leave it out.
+
+To ask about many points at once, put them in a file and run `batch`:
+
+    $ cat example/queries.csv
+    query,reach,offset,within
+    estuary,mouth,0,
+    ford,long,5,2
 
     $ tmp/river --reaches example/reaches.csv --gauges example/gauges.csv batch example/queries.csv
     query,gauge,reach,offset,distance
@@ -28,21 +51,7 @@ channel, which rejoin:
     estuary,mill,long,6,11
     ford,mill,long,6,1
 
-| File | Columns |
-|-|-|
-| reaches | `reach`, `from`, `to`, `length` |
-| gauges | `gauge`, `reach`, `offset` |
-| mouths | `junction` |
-| offline | `gauge` |
-| queries | `query` (a label), `reach`, `offset`, `within` (blank for no limit) |
-
-Every number, in a file or an argument, is rounded to the nearest millionth before it's used, so a
-GIS export loads as it comes. Rounding goes by the digits as written, and halves go away from zero:
-5.0000005 is 5.000001, and -1e-12 is 0. A length that rounds to 0 is refused.
-
-It exits with 1 if a file's contents or a query are refused, and with 2 for a bad argument or a file
-that can't be read. Giving any option twice is a bad argument, even with the same value, so put all
-the offline gauges in one file.
+## The command
 
 ### Add up flows
 
@@ -104,11 +113,13 @@ to both commands:
     mill unknown
     weir 12
 
-There are two limits:
+There are three limits:
 - **The sum leaves out water that no listed gauge measures,** such as an ungauged tributary's, or one
   whose gauges are all beyond the limit. In a balance, that water is part of the gain.
 - **The index knows no flows.** So even a small ungauged side channel sets aside the gauges that it
   goes round, if there's a gauge above it. Here `short` sets aside `mill`, however little it carries.
+- **The recipe may print just six significant digits,** as awk does by default. So a gain of 1234.5678
+  can come out as 1234.57.
 
 ### Gauges that are offline
 
@@ -141,21 +152,57 @@ the river in two with no warning, and the gauges above the cut are missed.
 
 The file lists where water leaves the network. A **dead end** is a junction that some reach flows to
 and none flows from. Each row has to name a dead end, and every dead end has to be listed. If some
-aren't, the command prints no answers, and reports them all. Say that `short` flowed to `jion`:
+aren't, the command prints no answers, and reports them all. In example/slip.csv, `short` flows to
+`jion`:
 
-    $ tmp/river --reaches slip.csv --gauges example/gauges.csv --mouths example/mouths.csv upstream mouth 0
+    $ tmp/river --reaches example/slip.csv --gauges example/gauges.csv --mouths example/mouths.csv upstream mouth 0
     river: example/mouths.csv: junction jion is a dead end that isn't listed, and reach short flows to it
 
 It can't catch a slip that leaves the dead ends as they were:
 - **A slip in where just one channel of a fork starts.** That channel seems to rise at a spring of
   its own, while the others still drain the fork. Gauges above the fork are then missed from that
-  channel, and may be given a longer distance from below it.
+  channel, and may be given a longer distance from below it. The slip can also turn a share of `part`
+  into `all`. If `short` started at `spilt`, `balance` would say to subtract all of the weir's flow
+  from the mill's.
 - **A placeholder such as `NA` that joins reaches.** If some flow to it and some from it, it looks
   like any other junction.
 
+### Files, numbers and exit codes
+
+| File | Columns |
+|-|-|
+| reaches | `reach`, `from`, `to`, `length` |
+| gauges | `gauge`, `reach`, `offset` |
+| mouths | `junction` |
+| offline | `gauge` |
+| queries | `query` (a label), `reach`, `offset`, `within` (blank for no limit) |
+
+Distances can be in any one unit. Every number, in a file or an argument, is rounded to the nearest
+millionth before it's used, so a GIS export loads as it comes. Rounding goes by the digits as written,
+and halves go away from zero: 5.0000005 is 5.000001, and -1e-12 is 0. From then on, sums are exact.
+A length that rounds to 0 is refused.
+
+The command exits with 1 if a file's contents or a query are refused, and with 2 for a bad argument or
+a file that can't be read. Giving any option twice is a bad argument, even with the same value, so put
+all the offline gauges in one file.
+
+Two kinds of damage to a file get no warning:
+- **A lone `"` used as a ditto mark opens a quoted cell, and can hide the next row.** In an offline file
+  with the columns `gauge,note`, the rows `mill,"` and `bridge,"` are one row by CSV's rules. So
+  `bridge` is taken to be working.
+- **A file that's cut short in its last cell is accepted.** If example/gauges.csv ended at
+  `bridge,mouth,2`, that gauge would move from 2.5 to 2.
+
+### Addresses at a junction
+
+An address at a junction belongs to its own reach. A gauge at a tributary's mouth is upstream of the
+channel below the junction, but not of the other tributary. A gauge at the top of that lower channel
+is upstream of neither.
+
 ## The library
 
-Import src/river.stet. This program can sit beside it:
+The library isn't a package, so import it from its source, src/river.stet. To try this program, save
+it as src/demo.stet, and run `stet run src/demo.stet`:
 
 ```stet
 import ./river { Address, Gauge, Index, Reach }
@@ -239,7 +286,8 @@ These are the known slow shapes. Unless it says otherwise, twice the size takes 
 
 ## What's proved
 
-These hold for the library's calls, as long as memory doesn't run out:
+`stet prove` shows that the following hold for every network and query, as long as memory doesn't run
+out. They're about the library's calls:
 - `upstream` lists exactly the gauges whose water reaches the point within the limit. Each is listed
   once, at its shortest distance, nearest first and then by name.
 - It lists no gauge that's below the point, on its reach or any other.
@@ -255,8 +303,11 @@ These hold for the library's calls, as long as memory doesn't run out:
     point.
 
   Gauges further up could meet these rules too. That the list is the one given by the four steps and
-  the stand-ins is only tested. `inflows` and `balances` get each answer from the same proved function.
-  That they put the right queries to it, and pass each answer on, is only tested.
+  the stand-ins is only tested.
+- `inflows` gives one answer for each query, in turn, and `balances` one for each working gauge, in
+  order of name. Each answer follows those five rules. `inflows` gives none if a point is off the
+  network, and otherwise they fail only if your function does. The proof stops at the one line that
+  hands an answer to your function, and is run for the functions that the command passes.
 - An offline gauge's balance is empty.
 - `upstream` and `inflow` are refused exactly when the point is off the network, and `balance` exactly
   when there's no such gauge.
@@ -277,7 +328,9 @@ These hold for the library's calls, as long as memory doesn't run out:
   circles, water can then only end at a listed mouth. A list of exactly the dead ends passes both
   checks.
 - Every addition, lookup and single query ends, and none panics, apart from the run-time checks below.
-  No distance along the water is more than the total length, so a query's sums can't overflow.
+  The same goes for each step of `inflows` and `balances`, other than the loop that calls your
+  function.
+- No distance along the water is more than the total length, so a query's sums can't overflow.
 - However many routes the braids make, `upstream` goes up from a junction no more times in all than
   the network has junctions. That counts steps of the search, and not time. No such bound is proved
   for `inflow` or `balance`, whose slow shapes are listed above.
@@ -292,34 +345,29 @@ src/rounding.stet: the rest of the command isn't proved.
 
 ## What's checked at run time
 
-- That a name, a distance or a length is in its type.
-- That a junction's rank fits in 64 bits. If it didn't, `add_reach` would panic. An addition that
-  moves n junctions widens the range of ranks by at most about n², and no test comes near the limit.
+- A name, a distance or a length is checked to be in its type.
+- A junction's rank is checked to fit in 64 bits. If it didn't, `add_reach` would panic. An addition
+  that moves n junctions widens the range of ranks by at most about n², and no test comes near the limit.
 
 ## What's only tested
 
-- Speed, of loading and of queries, and that `upstream` with a limit pays only for what's within it.
-  Loading is proved to end, but some shape of network that no test has could still be slow.
-  test/large.sh runs a chain of 100,000 braids. test/basins.sh runs basins of 100,000 reaches and
-  more, with tributaries, crossing braids and meanders, and compares the answers with its own. Both
-  load the rows in three orders. test/orders.sh loads seven kinds of side channel in nine orders.
-  test/export.sh loads 200,000 reaches with long decimals, and checks their 100,000 mouths.
-  test/inflow.sh runs `balance` on 100,000 braids, creeks and outlets of a lake, and a query that
-  takes 100,000 rounds of setting aside. It runs five networks of that size with gauges offline.
-  test/balances.sh runs `balance` on seven networks with ditches, side channels, forks or a lake.
-  test/sections.sh runs it on eight random rivers, and test/outages.sh on four with gauges offline.
-  All three try the rows as listed, reversed and shuffled, and most networks with and without a limit.
-- That the inflow gauges are just those that the four steps give. A list of gauges further up could
-  meet the proved rules too. `inflow` and `balance` are compared with a model that follows the steps
-  round by round, on random networks of about 20 reaches.
-- That the stand-ins are just those described above, and that the other rows stay unless a rule would
-  break. A model on the same networks checks both. That answers are as before with no gauge offline
-  rests on the tests too.
-- That the claims describe a real river. Queries and refused circles are compared with plain models,
-  on random networks of up to about 600 reaches.
-- Splitting a number's text, that it's read as `Span.read` reads it if it needs no rounding, and that
-  every column and argument is rounded before it's checked.
-- That the command makes both checks of the mouths, between the reaches and the gauges, and that
-  passing them changes no answer.
-- Reading and writing CSV, the messages and the exit codes, and that a repeated option is refused.
-- The recipe for gains, which test/gains.sh runs on mixes of missing readings and offline gauges.
+`stet test --scripts` runs the tests. Nothing in this list is proved:
+- Loading and queries are quick, and `upstream` with a limit pays only for what's within it. The
+  scripts in test/ try networks of tens or hundreds of thousands of reaches, in many shapes and orders
+  of the rows, with and without limits and offline gauges. Each is named for the rule that it guards.
+  Some shape that no test has could still be slow.
+- The inflow gauges are just those that the four steps give. `inflow` and `balance` are compared with
+  a model that follows the steps round by round, on random networks of about 20 reaches.
+- The stand-ins are just those described above, and the other rows stay unless a rule would break. A
+  model on the same networks checks both.
+- `inflows` and `balances` hand your function the very answers that `inflow` and `balance` return.
+- The claims describe a real river. Queries and refused circles are compared with plain models, on
+  random networks of up to about 600 reaches.
+- A number's text is split correctly, and is read as `Span.read` reads it if it needs no rounding.
+  Every column and argument is rounded before it's checked.
+- The command makes both checks of the mouths, between the reaches and the gauges, and passing them
+  changes no answer.
+- The command reads and writes CSV correctly, gives the right messages and exit codes, and refuses a
+  repeated option.
+- The recipe for gains prints no false one, on mixes of missing readings and offline gauges.
+- Each command that's shown on this page after a `$` prints what's shown below it.
