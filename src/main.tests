@@ -108,6 +108,41 @@ test "batch answers its queries in order, and a blank limit is no limit" with sc
   })
 }
 
+test "a gauge at a junction belongs to its own reach, and ties go by name" with scenarios {
+  with_tool(() => {
+    write_reaches("east,e,fork,4 west,w,fork,4 main,fork,sea,4")
+    write_gauges("weir,west,0 top,main,4 Zed,east,0 low,main,3.999999")
+    write_queries("below,main,4,0 side,east,0,")
+    expect run_command("{both_files} batch q.csv") == CommandResult {
+      stdout: """
+        query,gauge,reach,offset,distance
+        below,Zed,east,0,0
+        below,top,main,4,0
+        below,weir,west,0,0
+        side,Zed,east,0,0
+
+        """,
+    }
+  })
+}
+
+test "names with commas and quotes are read from an export, and quoted again" with scenarios {
+  with_tool(() => {
+    scenarios.write_file(
+      "reaches.csv",
+      "\u{feff}length, note, to, from, reach\r\n2.5, x, b, a, up\r\n1e+01,,c,b,\"down, lower\"\r\n",
+    )
+    scenarios.write_file(
+      "gauges.csv",
+      "offset,gauge,reach\n0.25, \"the \"\"gut\"\"\" ,up\n7,\"mill, old\", \"down, lower\"\n",
+    )
+    expect run_command("{both_files} upstream 'down, lower' 4") == CommandResult {
+      stdout: upstream_header
+        + "\"mill, old\",\"down, lower\",7,3\n\"the \"\"gut\"\"\",up,0.25,6.25\n",
+    }
+  })
+}
+
 test "a label is printed as it was given, and only quoted if CSV needs that" with scenarios {
   with_tool(() => {
     label = each(`\.`, "=1+1", `"a,b"`)
@@ -202,6 +237,14 @@ test "a circle or a point that's off the network exits with 1" with scenarios {
     write_more_reaches("pump,sea,join,1")
     expect run_command("{both_files} upstream mouth 0")
       == refused("reaches.csv: line 6: water would flow in a circle through pump -> mouth")
+  })
+}
+
+test "a circle's reaches are named in the order of flow, without a spur's" with scenarios {
+  with_tool(() => {
+    write_reaches("mouth,fork,sea,5 spur,fork,bay,2 head,spring,fork,10 pump,sea,spring,1")
+    expect run_command("{both_files} upstream mouth 0")
+      == refused("reaches.csv: line 5: water would flow in a circle through pump -> head -> mouth")
   })
 }
 
@@ -341,6 +384,13 @@ test "a query's offset and limit are rounded, in arguments and in a batch" with 
     expect run_command("{both_files} batch q.csv") == CommandResult {
       stdout: "query,{upstream_header}noise,bridge,mouth,2.5,2.5\nsame,bridge,mouth,2.5,0\n",
     }
+  })
+}
+
+test "a point that rounds past the end of its reach exits with 1" with scenarios {
+  with_tool(() => {
+    expect run_command("{both_files} inflow mouth 5.0000005")
+      == refused("offset 5.000001 is past the end of reach mouth, whose length is 5")
   })
 }
 
@@ -643,6 +693,45 @@ test "a gauge that an offline one's balance sets aside doesn't stand in" with sc
     write_offline("bridge")
     expect run_command("{with_offline} inflow mouth 0")
       == CommandResult { stdout: inflow_header + "weir,head,1,9,all\n" }
+  })
+}
+
+test "stand-ins are chosen with no limit, and then left out if they're beyond it" with scenarios {
+  with_tool(() => {
+    write_reaches(
+      "head,spring,split,10 short,split,join,3 long1,split,mid,3 long2,mid,join,2 "
+        + "creek,bog,mid,2 mouth,join,sea,5"
+    )
+    write_gauges("weir,head,9 mill,long2,1 pool,creek,1 quay,mouth,1")
+    write_offline("quay")
+    write_queries("wide,mouth,0, tight,mouth,0,10")
+    expect run_command("{with_offline} batch q.csv --inflow") == CommandResult {
+      stdout: """
+        query,gauge,reach,offset,distance,share
+        wide,pool,creek,1,8,all
+        wide,weir,head,9,17,all
+        tight,pool,creek,1,8,all
+
+        """,
+    }
+  })
+}
+
+test "a stand-in above a braid displaces the other channel's gauge" with scenarios {
+  with_tool(() => {
+    write_gauges("weir,head,1 mill,long,6 bridge,mouth,2.5 race,short,1")
+    write_offline("mill")
+    expect run_command("{with_offline} inflow mouth 3")
+      == CommandResult { stdout: inflow_header + "weir,head,1,6,all\n" }
+  })
+}
+
+test "a gauge comes back if the one that set it aside is offline" with scenarios {
+  with_tool(() => {
+    write_gauges("weir,head,1 mill,long,6 bridge,mouth,2.5")
+    write_offline("weir")
+    expect run_command("{with_offline} balance")
+      == CommandResult { stdout: "query,{inflow_header}bridge,mill,long,6,8.5,all\n" }
   })
 }
 
